@@ -1,0 +1,60 @@
+// What a rustle sounds like to two ears, and how that changes as they grow.
+import ./ground { Beetle, Spot }
+
+// Ears are measured in millimeters.
+pub const rescued_length = 60
+pub const adult_length = 150
+
+pub type EarLength = Int where rescued_length <= it <= adult_length
+pub type Spurt = Int where 5 <= it <= 9
+
+pub data Ears { west: EarLength, east: EarLength }
+
+pub const rescued_ears = Ears { west: rescued_length, east: rescued_length }
+
+// This is all that the kit is ever told about a buried beetle.
+pub data Sound {
+  // How much sooner the east ear hears it than the west, in tenths of a microsecond.
+  lag: Int,
+  // How much louder it is in the ear that's tilted to the sand, in hundredths of a decibel.
+  gap: Gap,
+  // How far off it seems, which a fennec knows from birth.
+  range: Int,
+  // How indistinct it is, in tenths of a degree.
+  blur: Int,
+}
+
+pub type Gap = Int where it >= 1
+
+// The luck of one listen, as percentages of the most that its blur can mislead.
+pub data Noise { lag: Percent = 0, gap: Percent = 0 }
+pub type Percent = Int where -100 <= it <= 100
+
+const hunger_blur = 15
+
+pub fn Ears.grown(self, west: Spurt, east: Spurt) -> Ears {
+  claim result.west > @west or result.west == adult_length
+  claim result.east > @east or result.east == adult_length
+
+  Ears { west: min(@west + west, adult_length), east: min(@east + east, adult_length) }
+}
+
+// Longer ears stand farther apart, which stretches every lag. Uneven ones shift them all one way.
+pub fn Ears.lag_from(self, bearing: Int) -> Int { bearing * @span() / 20 + (@east - @west) * 8 }
+
+// Sand muffles the hiss that sets the ears apart, so a beetle's gap is this divided by its depth.
+pub fn Ears.crispness(self) -> Int { @span() * 12 }
+
+fn Ears.span(self) -> Int { 280 + @west + @east }
+
+pub fn Ears.hear(self, beetle: Beetle, from: Spot, is_hungry: Bool, noise: Noise) -> Sound {
+  range = from.distance_to(beetle.spot())
+  blur = range / 12 + beetle.depth.cm * 2 + (if is_hungry { hunger_blur } else { 0 })
+  gap = @crispness() / beetle.depth.cm
+  Sound {
+    lag: @lag_from(from.bearing_to(beetle.spot())) + blur * noise.lag / 100,
+    gap: max(1, gap + gap * blur * noise.gap / 150_000),
+    range,
+    blur,
+  }
+}

@@ -1,0 +1,59 @@
+// The sand pit, and the beetles in it. Lengths are in centimeters and angles in degrees.
+//
+// The kit listens from its lookout, facing south. A bearing of 0 is straight ahead, a negative one
+// is to the west, and a positive one is to the east.
+
+pub const widest_bearing = 70
+pub const nearest = 80
+pub const farthest = 300
+
+// A dig uncovers whatever is this near to its middle, and this far below its floor.
+pub const paw_reach = 22
+pub const claw_reach = 4
+
+pub type Bearing = Int where -widest_bearing <= it <= widest_bearing
+pub type Distance = Int where nearest <= it <= farthest
+
+pub table Depth | label: Str | cm: Int {
+  shallow       | "Shallow"  | 6
+  middling      | "Middling" | 14
+  deep          | "Deep"     | 24
+}
+
+pub data Spot { east: Int, south: Int }
+
+pub const lookout = Spot { east: 0, south: 0 }
+
+pub fn Spot.toward(self, bearing: Int, distance: Int) -> Spot {
+  angle = F64(bearing).to_radians()
+  Spot {
+    east: @east + rounded(F64(distance) * angle.sin()),
+    south: @south + rounded(F64(distance) * angle.cos()),
+  }
+}
+
+pub fn Spot.bearing_to(self, other: Spot) -> Int {
+  rounded(F64(other.east - @east).atan2(F64(other.south - @south)).to_degrees())
+}
+
+pub fn Spot.distance_to(self, other: Spot) -> Int {
+  rounded(F64(other.east - @east).hypot(F64(other.south - @south)))
+}
+
+fn rounded(number: F64) -> Int { number.round().to_int_clamped(-100_000, 100_000) }
+
+pub data Beetle { bearing: Bearing, distance: Distance, depth: Depth }
+
+pub fn Beetle.spot(self) -> Spot { lookout.toward(@bearing, @distance) }
+
+pub data Hole { spot: Spot, depth: Int }
+
+pub fn Hole.is_over(self, beetle: Beetle) -> Bool {
+  target = beetle.spot()
+  (east, south) = (target.east - @spot.east, target.south - @spot.south)
+  east * east + south * south <= paw_reach * paw_reach
+}
+
+pub fn Hole.uncovers(self, beetle: Beetle) -> Bool {
+  @is_over(beetle) and @depth + claw_reach >= beetle.depth.cm
+}
