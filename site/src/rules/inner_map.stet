@@ -1,0 +1,109 @@
+// The kit's inner map: what it expects each direction to sound like, and how a find corrects that.
+import random { Rng }
+import ./ears { Sound, rescued_ears }
+import ./ground { Beetle, Depth, Distance }
+
+// The map is wider than the pit, since a kit can be wrong, and can walk past a beetle.
+pub const edge = 90
+
+// A find changes only the directions that are less than this many degrees from it.
+pub const lesson_width = 35
+
+pub type Direction = Int where -edge <= it <= edge
+
+pub data Memory {
+  // These are what the kit takes `Ears.lag_from` and `Ears.crispness` to be.
+  lag: Int,
+  crispness: Int,
+  // How far out it thinks it might be, in tenths of a degree.
+  doubt: Int,
+}
+
+pub type InnerMap { memories: Memories }
+type Memories = List<Memory> where it.size == 2 * edge + 1
+
+const untaught_doubt = 140
+
+pub fn InnerMap.of(memory_for: fn(Int) -> Memory) -> InnerMap {
+  InnerMap { memories: List.filled_by(2 * edge + 1, index => memory_for(index - edge)) }
+}
+
+// An orphan's map is twisted to one side, more in some places than in others. It also takes every
+// beetle for shallower than it is.
+pub fn InnerMap.untaught(edit rng: Rng) -> InnerMap {
+  side = if rng.chance(0.5) { 1.0 } else { -1.0 }
+  (aim_phase, depth_phase) = (rng.float() * 360.0, rng.float() * 360.0)
+  InnerMap.of(direction => {
+    twist = side * (17.0 + 7.0 * (F64(direction) * 2.8 + aim_phase).to_radians().sin())
+    share = 0.7 + 0.07 * (F64(direction) * 2.6 + depth_phase).to_radians().sin()
+    Memory {
+      lag: rescued_ears.lag_from(direction + twist.round().to_int_clamped(-edge, edge)),
+      crispness: (F64(rescued_ears.crispness()) * share).to_int_clamped(),
+      doubt: untaught_doubt,
+    }
+  })
+}
+
+pub fn InnerMap.at(self, direction: Direction) -> Memory { @memories[direction + edge] }
+
+// The direction whose remembered lag is most like this one.
+pub fn InnerMap.best_match(self, lag: Int) -> Direction {
+  claim every other: Direction {
+    (@at(result).lag - lag).abs() <= (@at(other).lag - lag).abs()
+  }
+
+  var best: Direction = 0
+  for direction in -edge..=edge {
+    if (@at(direction).lag - lag).abs() < (@at(best).lag - lag).abs() { best = direction }
+  }
+
+  best
+}
+
+// These give the percentage of its error that a find takes away. A beetle underfoot says little
+// about direction, and one at the surface says little about depth.
+pub fn aim_lesson(distance: Distance) -> Int { 15 + (distance - ground.nearest) * 75 / 220 }
+
+pub table depth_lesson(depth: Depth) -> Int {
+  :shallow  => 10
+  :middling => 50
+  :deep     => 85
+}
+
+// Corrects the map around a beetle that was found, given how it sounded from the lookout.
+pub fn InnerMap.learn(edit self, beetle: Beetle, sound: Sound) {
+  claim every direction: Direction {
+    if (direction - beetle.bearing).abs() >= lesson_width { @at(direction) == old @at(direction) }
+  }
+
+  // In the beetle's own direction, the lesson brings the map nearer to what was heard.
+  spec error_before = ((old @at(beetle.bearing)).lag - sound.lag).abs()
+  claim (@at(beetle.bearing).lag - sound.lag).abs() <= max(0, error_before - 1)
+
+  lag_across_map = @at(edge).lag - @at(-edge).lag
+  @memories = List.filled_by(2 * edge + 1, index => {
+    offset = index - edge - beetle.bearing
+    shown = Memory {
+      lag: sound.lag + offset * lag_across_map / (2 * edge),
+      crispness: sound.gap * beetle.depth.cm,
+      doubt: 0,
+    }
+
+    @memories[index].corrected(shown, beetle, offset)
+  })
+}
+
+fn Memory.corrected(self, shown: Memory, beetle: Beetle, offset: Int) -> Memory {
+  if offset.abs() >= lesson_width { return self }
+  nearness = 100 - 100 * offset * offset / (lesson_width * lesson_width)
+  aim = aim_lesson(beetle.distance) * nearness / 100
+  Memory {
+    lag: moved(@lag, shown.lag, aim),
+    crispness: moved(@crispness, shown.crispness, depth_lesson(beetle.depth) * nearness / 100),
+    doubt: moved(@doubt, shown.doubt, aim / 2),
+  }
+}
+
+fn moved(from: Int, toward: Int, percent: Int) -> Int {
+  toward + (from - toward) * (100 - percent) / 100
+}
