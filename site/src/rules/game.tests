@@ -1,0 +1,78 @@
+import ./ears { Ears }
+import ./maps { map_with }
+import ./night { Turn }
+
+const far = Beetle { bearing: 0, distance: 300, depth: :shallow }
+const near = Beetle { bearing: 0, distance: 80, depth: :shallow }
+
+// A trial night for a kit with a true map, after these turns.
+fn trial_after(caught: Int, hand_fed: Int = 0, missed: Int = 0) -> Game {
+  turns = List.filled(caught, Turn.hunted(:caught))
+    + List.filled(hand_fed, Turn.hand_fed)
+    + List.filled(missed, Turn.hunted(:dug_wide))
+  Game { ..Game(1), map: map_with(), tonight: Night { ears: rescued_ears, plan: :trial, turns } }
+}
+
+test "eight unaided catches release the kit, and seven don't, however well it ate" {
+  expect trial_after(8, missed: 2).stage() == :released
+  expect trial_after(8, hand_fed: 2).stage() == :released
+  expect trial_after(10).stage() == :released
+  expect trial_after(7, missed: 3).stage() == :failed_trial
+  expect trial_after(7, hand_fed: 3).stage() == :failed_trial
+}
+
+test "the last beetle releases the kit if it's caught, but not if it's hand-fed" {
+  var hunting = trial_after(7, missed: 2), fed = trial_after(7, missed: 2)
+  _ = hunting.play(:hunt_wild)
+  _ = fed.play(:hand_feed)
+  expect (hunting.stage(), fed.stage()) == (:released, :failed_trial)
+}
+
+test "a trial has to be seen through, with no beetles buried for the kit" {
+  game = trial_after(8)
+  expect game.stage() == :trial and not game.allows(:sleep) and not game.allows(:bury(near))
+}
+
+test "two misses leave the kit too hungry to hunt until it's hand-fed" {
+  var game = Game(1)
+  _ = game.play(:bury(far))
+  _ = game.play(:bury(far))
+  expect game.belly == 0 and game.play(:bury(near)) is none
+
+  _ = game.play(:hand_feed)
+  expect (game.belly, game.tonight.beetles_left()) == (3, 4)
+  expect game.map == Game(1).map and not game.allows(:hand_feed)
+
+  _ = game.play(:bury(near))
+  expect game.map != Game(1).map
+  expect (game.tonight.catches(), game.tonight.misses(), game.tonight.hand_fed()) == (1, 2, 1)
+}
+
+test "a day's growth throws a true map off, but only slightly" (kit_number: u16) {
+  var game = Game { ..Game(kit_number), map: map_with() }
+  _ = game.play(:sleep)
+  errors = [-70, 0, 70].map(bearing => {
+    (game.map.best_match(game.tonight.ears.lag_from(bearing)) - bearing).abs()
+  })
+
+  expect 2 <= (errors.max() else 0) <= 5
+}
+
+test "the ears stop at an adult's length" {
+  var game = Game(1)
+  for _ in 0..18 {
+    _ = game.play(:sleep)
+    _ = game.play(:begin(:practice))
+  }
+
+  expect game.night_number() == 19 and game.tonight.ears == Ears { west: 150, east: 150 }
+}
+
+test "any moves can be tried, and every hunt is written down" (kit_number: Int, moves: List<Move>) {
+  var game = Game(kit_number), hunts = 0
+  for move in moves {
+    if game.play(move) is not none { hunts += 1 }
+  }
+
+  expect (game.past + [game.tonight]).sum(each => each.catches() + each.misses()) == hunts
+}
