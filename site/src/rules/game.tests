@@ -40,7 +40,7 @@ test "two misses leave the kit too hungry to hunt until it's hand-fed" {
   expect game.belly == 0 and game.play(:bury(near)) is none
 
   _ = game.play(:hand_feed)
-  expect (game.belly, game.tonight.beetles_left()) == (3, 4)
+  expect (game.belly, game.tonight.beetles_left()) == (3, 3)
   expect game.map == Game(1).map and not game.allows(:hand_feed)
 
   _ = game.play(:bury(near))

@@ -5,7 +5,7 @@ expect map_with().best_match(600) == 30
 expect map_with(twist: 12).best_match(609) == 42
 expect map_with().best_match(-9999) == -90
 
-expect (aim_lesson(80), aim_lesson(190), aim_lesson(300)) == (15, 52, 90)
+expect (aim_lesson(80), aim_lesson(190), aim_lesson(300)) == (5, 47, 90)
 
 fn taught(take map: InnerMap, beetle: Beetle) -> InnerMap {
   map.learn(beetle, rescued_ears.hear(beetle, ground.lookout, false, Noise {}))
@@ -25,7 +25,7 @@ test "a lesson is strongest in its own direction, and fades to nothing" {
 
 test "a deep beetle teaches depth far better than a shallow one" {
   map = map_with(depth_percent: 50)
-  expect taught(map, Beetle { bearing: 0, distance: 80, depth: :shallow }).at(0).crispness == 2640
+  expect taught(map, Beetle { bearing: 0, distance: 80, depth: :shallow }).at(0).crispness == 2592
   expect taught(map, Beetle { bearing: 0, distance: 80, depth: :deep }).at(0).crispness == 4440
 }
 

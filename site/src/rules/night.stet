@@ -6,7 +6,7 @@ import ./wild
 pub const catches_for_release = 8
 
 pub table Plan | label: Str | beetles: Int {
-  practice     | "Practice" | 7
+  practice     | "Practice" | 6
   trial        | "Trial"    | wild.count
 }
 

@@ -8,7 +8,7 @@ pub const count = 10
 pub const nearest = 160
 
 const depths: List<Depth> = [
-  :shallow, :shallow, :shallow, :middling, :middling, :middling, :middling, :deep, :deep, :deep,
+  :shallow, :shallow, :shallow, :middling, :middling, :middling, :deep, :deep, :deep, :deep,
 ]
 
 // Each tenth of the pit's width has one beetle, so a kit can't pass by knowing just one side.
@@ -28,6 +28,6 @@ test "wild beetles come from every side and every depth" (seed: u16) {
   var rng = random.new(seed)
   found = beetles(edit rng)
   expect found.map(beetle => (beetle.bearing + 70) / 14).sorted() == [0, 1, 2, 3, 4, 5, 6, 7, 8, 9]
-  expect Depth.all.map(depth => found.count(beetle => beetle.depth == depth)) == [3, 4, 3]
+  expect Depth.all.map(depth => found.count(beetle => beetle.depth == depth)) == [3, 3, 4]
   expect found.all(beetle => beetle.distance >= 160)
 }

@@ -1,0 +1,69 @@
+// What the keeper knows about the kit's skill. It's worked out by trying hunts all over the pit,
+// with a fed kit and no noise.
+import ./game { Game }
+import ./ground { Bearing, Beetle, Depth, farthest, nearest, widest_bearing }
+import ./hunt { Kit, no_noise }
+import ./wild
+
+const bearing_step = 5
+const distance_step = 10
+
+// This stands for a reach that doesn't get as far as the pit.
+pub const no_reach = nearest - distance_step
+
+pub data Ray {
+  bearing: Bearing,
+  // Where the kit thinks that a sound from this bearing comes from.
+  believed: Int,
+  // For each depth, the distance up to which the kit finds every beetle.
+  reaches: List<Int>,
+}
+
+pub fn Ray.reach(self, depth: Depth) -> Int { @reaches[Int(depth)] }
+
+pub fn Ray.error(self) -> Int { (@believed - @bearing).abs() }
+
+pub data Survey { rays: List<Ray> }
+
+pub fn Survey.new(of_game: Game) -> Survey {
+  Survey.of_kit(Kit { ..of_game.kit(), is_hungry: false })
+}
+
+fn Survey.of_kit(kit: Kit) -> Survey {
+  var rays = List<Ray>()
+  for bearing in -widest_bearing..=widest_bearing by bearing_step {
+    rays.push(Ray {
+      bearing,
+      believed: kit.map.best_match(kit.ears.lag_from(bearing)),
+      reaches: Depth.all.map(depth => reach(kit, bearing, depth)),
+    })
+  }
+
+  Survey { rays }
+}
+
+fn reach(kit: Kit, bearing: Bearing, depth: Depth) -> Int {
+  for distance in nearest..=farthest by distance_step {
+    outcome = kit.hunt(Beetle { bearing, distance, depth }, no_noise).outcome()
+    if outcome != :caught { return distance - distance_step }
+  }
+
+  farthest
+}
+
+// How much of the wild beetles' ground is within the kit's reach at this depth, rounded down.
+pub fn Survey.percent_in_reach(self, depth: Depth) -> Int {
+  places = @rays.sum(ray => wild_places_within(ray.reach(depth)))
+  100 * places / (@rays.size * wild_places_within(farthest))
+}
+
+fn wild_places_within(distance: Int) -> Int {
+  max(0, (distance - wild.nearest) / distance_step + 1)
+}
+
+// The same, over all the depths.
+pub fn Survey.readiness(self) -> Int {
+  Depth.all.sum(depth => @percent_in_reach(depth)) / Depth.all.size
+}
+
+pub fn Survey.mean_error(self) -> F64 { F64(@rays.sum(ray => ray.error())) / F64(@rays.size) }
