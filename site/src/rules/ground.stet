@@ -44,6 +44,15 @@ fn rounded(number: F64) -> Int { number.round().to_int_clamped(-100_000, 100_000
 
 pub data Beetle { bearing: Bearing, distance: Distance, depth: Depth }
 
+// The beetle in the pit that's nearest to this bearing and distance.
+pub fn beetle_nearest(bearing: Int, distance: Int, depth: Depth) -> Beetle {
+  Beetle {
+    bearing: bearing.clamp(-widest_bearing, widest_bearing),
+    distance: distance.clamp(nearest, farthest),
+    depth,
+  }
+}
+
 pub fn Beetle.spot(self) -> Spot { lookout.toward(@bearing, @distance) }
 
 pub data Hole { spot: Spot, depth: Int }

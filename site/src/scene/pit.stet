@@ -1,0 +1,58 @@
+// The practice pit: its markings, and the ground that's within the kit's reach.
+import browser
+import ../rules/ground { Depth, farthest, nearest, widest_bearing }
+import ../rules/survey { Survey }
+import ./geometry { Point, at, lookout }
+import ./paint { Pen, fill, label, line, outline, oval, placed, shape, stroke }
+
+// The pit is drawn a little larger than it is, so that a beetle at its edge is still inside.
+const margin = 5
+
+pub fn draw(pen: Pen) {
+  outline(pen, arc(farthest + margin) + arc(nearest - margin).reversed())
+  pen.close_path()
+  fill(pen, "#120e3040")
+  stroke(pen, "#ffe9d040", 1.5)
+
+  for meters in 1..=3 {
+    if meters < 3 { line(pen, arc(meters * 100), "#ffe9d024", 1.0) }
+    label(pen, "{meters} m", lookout.out(70.0, F64(meters * 100)) + at(8.0, -12.0), 12, "#ffe9d0b0")
+  }
+
+  for bearing in -60..=60 by 30 {
+    ends = [nearest - margin, farthest + margin].map(cm => lookout.out(F64(bearing), F64(cm)))
+    line(pen, ends, "#ffe9d024", 1.0)
+    label(pen, compass_mark(bearing), lookout.out(F64(bearing), 324.0), 12, "#ffe9d0b0")
+  }
+
+  draw_lookout(pen)
+}
+
+fn compass_mark(bearing: Int) -> Text {
+  if bearing == 0 { "ahead" } else if bearing < 0 { "{-bearing}° W" } else { "{bearing}° E" }
+}
+
+fn arc(distance: Int) -> List<Point> {
+  List.filled_by(
+    widest_bearing + 1,
+    step => lookout.out(F64(step * 2 - widest_bearing), F64(distance)),
+  )
+}
+
+fn draw_lookout(pen: Pen) {
+  placed(pen, lookout, 0.0, at(1.0, 1.0), () => {
+    oval(pen, at(0.0, 14.0), 76.0, 14.0, "#120e3038")
+    shape(pen, "M-64-2L-62 12L-34 21L24 22L60 13L65-3Z", "#46365a")
+    shape(pen, "M-64-2L-38-15L30-16L65-3L52 7L20 13L-36 11Z", "#82698a")
+  })
+}
+
+// Lights the ground where the kit would find a beetle at this depth.
+pub fn draw_reach(pen: Pen, seen: Survey, depth: Depth) {
+  edge = seen.rays.map(ray => lookout.out(F64(ray.bearing), F64(ray.reach(depth) + margin)))
+  outline(pen, edge + arc(nearest - margin).reversed())
+  fill(pen, "#ffb85c58")
+  for (color, width) in [("#ffc87818", 11.0), ("#ffc87830", 5.0), ("#ffdca0", 1.5)] {
+    line(pen, edge, color, width)
+  }
+}
