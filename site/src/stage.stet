@@ -6,6 +6,8 @@ import ./scene/desert
 import ./scene/geometry { height, width }
 import ./scene/paint { Pen }
 import ./scene/pit
+import ./scene/pose
+import ./scene/fennec { Fennec }
 
 fn animate(canvas: HTMLCanvasElement) {
   pen = canvas.get_context("2d") else return
@@ -16,6 +18,8 @@ fn animate(canvas: HTMLCanvasElement) {
     desert.draw(pen, 0.0, now / 1000.0)
     pit.draw(pen)
     pit.draw_reach(pen, seen, :shallow)
+    kit = Fennec { place: geometry.lookout, pose: pose.sitting, west_ear: 60.0, east_ear: 60.0 }
+    kit.draw(pen, now / 1000.0)
   }
 }
 
