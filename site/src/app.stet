@@ -1,4 +1,5 @@
 // A Fennec Goes Home: teach an orphaned desert fox to hunt by ear.
+import ./controls { Controls }
 import ./stage { Stage }
 
 view Page() {
@@ -8,6 +9,7 @@ view Page() {
         <Stage/>
         <h1>"A Fennec Goes Home"</h1>
       </div>
+      <Controls/>
     </section>
   </main>
 }

@@ -1,10 +1,75 @@
-import test_tabs { css, open_tab, wait }
+import test_tabs { becomes_true, css, wait }
+import ./helpers { aim_at, give_lesson, is_gold, news, open_game, pixel_of, press_sand, sand_color }
 
 with test_tabs
 
-test "the page opens on the kit at its lookout" {
-  tab = open_tab("/")
-  wait(100ms)
-  expect tab.is_visible("A Fennec Goes Home")
-    and tab.color_at(css("canvas"), 481.0, 217.0).r == 0xf3
+test "the page opens on the kit at its lookout, with a small patch of gold" {
+  tab = open_game()
+  expect news(tab) == "Itri is an orphan, and digs in all the wrong places."
+  expect sand_color(tab, 180.0, 64.0).r == 0xf3
+  expect is_gold(tab, 10.0, 150.0) and not is_gold(tab, 10.0, 220.0)
+}
+
+test "a find spreads the gold in its own direction, and nowhere else" {
+  tab = open_game()
+  give_lesson(tab, 10.0, 170.0)
+  expect news(tab) == "Caught! Itri's map is corrected around 10° east."
+  expect is_gold(tab, 10.0, 220.0) and not is_gold(tab, -50.0, 120.0)
+}
+
+test "an unsure kit listens again, digs where its fan points, and learns nothing from a miss" {
+  tab = open_game()
+  press_sand(tab, 0.0, 300.0)
+  expect becomes_true(2s, () => news(tab) == "Itri places it 13° west.")
+  expect tab.is_visible("The fan is too wide to dig.")
+
+  // The first fan spreads 17.7° to each side.
+  wait(800ms)
+  expect [-34.0, -28.0, 2.0, 8.0].map(bearing => sand_color(tab, bearing, 220.0).b > 95)
+    == [false, true, true, false]
+  expect becomes_true(5s, () => tab.is_visible("The fan is narrow enough to dig."))
+
+  // The hole is 40 cm west of the beetle, inside the last fan.
+  wait(8s)
+  expect news(tab) == "Itri dug 40 cm wide, and learned nothing."
+  expect sand_color(tab, -6.0, 250.0).g > 90 and sand_color(tab, 6.0, 250.0).g < 60
+  expect not is_gold(tab, 10.0, 220.0)
+}
+
+test "aiming tells what a find there would teach" {
+  tab = open_game()
+  aim_at(tab, -30.0, 310.0)
+  expect tab.texts(css(".lesson-tag *")) == ["30° west, 3.0 m", "A find corrects aim 90%, depth 8%"]
+  tab.hover(css(".caption"))
+  expect tab.count(css(".lesson-tag")) == 0
+}
+
+test "a press outside the pit or during a hunt buries nothing" {
+  tab = open_game()
+  press_sand(tab, 90.0, 200.0)
+  expect news(tab).starts_with("Itri is an orphan")
+  press_sand(tab, 10.0, 120.0)
+  give_lesson(tab, -60.0, 300.0)
+  expect news(tab) == "Caught! Itri's map is corrected around 10° east."
+}
+
+test "a beetle can be buried with the keyboard" {
+  tab = open_game()
+  for key in ["right", "right", "left", "down"] { tab.press_in(css("canvas"), key) }
+  expect tab.is_visible("5° east, 1.3 m")
+  tab.press("enter")
+  expect becomes_true(11s, () => news(tab) == "Caught! Itri's map is corrected around 5° east.")
+}
+
+test "a tap buries a beetle, and an interrupted touch doesn't" {
+  tab = open_game()
+  (x, y) = pixel_of(tab, 10.0, 120.0)
+  tab.finger_down(css("canvas"), x, y)
+  tab.cancel_touch()
+  expect news(tab).starts_with("Itri is an orphan")
+
+  tab.finger_down(css("canvas"), x, y)
+  tab.finger_up()
+  wait(11s)
+  expect news(tab).starts_with("Caught!") and tab.count(css(".lesson-tag")) == 0
 }

@@ -1,25 +1,44 @@
 // The canvas, and the loop that paints it.
 import browser
-import ./rules/game { Game }
-import ./rules/survey { Survey }
-import ./scene/desert
+import ./aim
+import ./narration
+import ./play
+import ./rules/ground { Beetle }
+import ./rules/inner_map { aim_lesson, depth_lesson }
+import ./scene/frame { Frame }
 import ./scene/geometry { height, width }
 import ./scene/paint { Pen }
+import ./scene/picture { Picture }
 import ./scene/pit
-import ./scene/pose
-import ./scene/fennec { Fennec }
+
+live reach = pit.edge_of_reach(play.skill, aim.depth)
+
+fn current_frame() -> Frame {
+  Frame {
+    shown: play.shown,
+    act: play.act,
+    progress: play.progress,
+    latest: play.latest_hunt,
+    listen: play.listen,
+    finished: play.finished_hunts,
+    reach: @reach,
+    aim: aim.beetle,
+  }
+}
 
 fn animate(canvas: HTMLCanvasElement) {
   pen = canvas.get_context("2d") else return
-  seen = Survey(Game(2))
+  var painted = Picture(current_frame())
+  var last_frame = await Window.next_frame()
   loop {
     now = await Window.next_frame()
+    wanted = current_frame()
+    painted.follow(wanted, (now - last_frame) / 1000.0)
+    last_frame = now
+
+    is_still = play.act == :rest and Window.matches_media("(prefers-reduced-motion: reduce)")
     fit(canvas, pen)
-    desert.draw(pen, 0.0, now / 1000.0)
-    pit.draw(pen)
-    pit.draw_reach(pen, seen, :shallow)
-    kit = Fennec { place: geometry.lookout, pose: pose.sitting, west_ear: 60.0, east_ear: 60.0 }
-    kit.draw(pen, now / 1000.0)
+    painted.draw(pen, wanted, if is_still { 1.0 } else { now / 1000.0 })
   }
 }
 
@@ -41,8 +60,31 @@ pub view Stage() {
   <canvas
     width="960"
     height="620"
-    role="img"
-    aria-label="The sand pit"
+    role="button"
+    tabindex="0"
+    aria-label="The sand pit. Aim with the arrow keys, and press Enter to bury a beetle."
+    class.aiming={aim.beetle is not none}
     on.mount={await animate(element)}
+    on.pointermove={aim.follow(event)}
+    on.pointerleave={aim.clear()}
+    on.click={aim.press(event)}
+    on.keydown={aim.press_key(event)}
   ></canvas>
+  if aim.beetle is some(beetle) { <LessonTag beetle={beetle}/> }
+}
+
+view LessonTag(beetle: Beetle) {
+  point = geometry.point_of(beetle.spot())
+
+  <p
+    class="lesson-tag"
+    role="status"
+    style.left="{point.x.clamp(150.0, 810.0) * 100.0 / width}%"
+    style.top="{point.y * 100.0 / height}%"
+  >
+    <b>"{narration.direction(beetle.bearing)}, {(F64(beetle.distance) / 100.0).to_fixed(1)} m"</b>
+    <span>
+      "A find corrects aim {aim_lesson(beetle.distance)}%, depth {depth_lesson(beetle.depth)}%"
+    </span>
+  </p>
 }

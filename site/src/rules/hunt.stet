@@ -40,7 +40,7 @@ pub fn Listen.estimate(self) -> Hole {
 }
 
 // Where the kit goes to listen again.
-fn Listen.next_spot(self) -> Spot {
+pub fn Listen.next_spot(self) -> Spot {
   @from.toward(@guess.bearing, min(@sound.range / 4, longest_step))
 }
 

@@ -47,9 +47,12 @@ fn draw_lookout(pen: Pen) {
   })
 }
 
-// Lights the ground where the kit would find a beetle at this depth.
-pub fn draw_reach(pen: Pen, seen: Survey, depth: Depth) {
-  edge = seen.rays.map(ray => lookout.out(F64(ray.bearing), F64(ray.reach(depth) + margin)))
+// The edge of the ground where the kit would find a beetle at this depth.
+pub fn edge_of_reach(seen: Survey, depth: Depth) -> List<Point> {
+  seen.rays.map(ray => lookout.out(F64(ray.bearing), F64(ray.reach(depth) + margin)))
+}
+
+pub fn draw_reach(pen: Pen, edge: [Point]) {
   outline(pen, edge + arc(nearest - margin).reversed())
   fill(pen, "#ffb85c58")
   for (color, width) in [("#ffc87818", 11.0), ("#ffc87830", 5.0), ("#ffdca0", 1.5)] {

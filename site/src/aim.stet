@@ -1,0 +1,55 @@
+// Where the keeper is about to bury a beetle.
+import ./play
+import ./rules/ground { Beetle, Depth }
+import ./scene/geometry { Point, at }
+
+pub var depth = Depth.shallow
+var pointer: Point? = none
+
+live under_pointer: Beetle? = if @pointer is some(point) {
+  geometry.beetle_at(point, @depth)
+} else {
+  none
+}
+
+pub live beetle: Beetle? = if @under_pointer is some(it) and play.allows(:bury(it)) {
+  it
+} else {
+  none
+}
+
+pub fn follow(event: PointerEvent) {
+  @pointer = at(event.x, event.y) * (geometry.width / event.width)
+}
+
+pub fn clear() { @pointer = none }
+
+pub fn press(event: PointerEvent) {
+  follow(event)
+  bury()
+
+  // A finger doesn't stay over the sand, as a mouse does.
+  if event.touch { clear() }
+}
+
+pub fn press_key(event: KeyEvent) {
+  if event.alt or event.ctrl or event.meta { return }
+  match event.key {
+    "ArrowLeft" => nudge(-5, 0)
+    "ArrowRight" => nudge(5, 0)
+    "ArrowUp" => nudge(0, -10)
+    "ArrowDown" => nudge(0, 10)
+    "Enter" | " " => if @under_pointer is none { nudge(0, 0) } else if not event.repeat { bury() }
+    else => return
+  }
+
+  event.prevent_default()
+}
+
+fn nudge(degrees: Int, cm: Int) {
+  from = @under_pointer else Beetle { bearing: 0, distance: 120, depth: @depth }
+  to = ground.beetle_nearest(from.bearing + degrees, from.distance + cm, @depth)
+  @pointer = geometry.lookout.out(F64(to.bearing), F64(to.distance))
+}
+
+fn bury() { play.make(:bury(@beetle else return)) }

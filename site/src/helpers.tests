@@ -1,0 +1,51 @@
+// Steps and questions that the page tests share.
+import test_tabs { BrowserTab, TestColor, css, open_blank_tab, wait }
+
+// Few frames make the tests quick, and the page keeps time by the clock anyway.
+pub fn open_game() -> BrowserTab {
+  tab = open_blank_tab()
+  tab.visit("/")
+  tab.set_frame_rate(5)
+  wait(400ms)
+  tab
+}
+
+// Where a place in the pit is on the canvas. This is worked out apart from the page's own geometry.
+pub fn pixel_of(tab: BrowserTab, bearing: F64, cm: F64) -> (F64, F64) {
+  scale = tab.bounding_box(css("canvas")).width / 960.0
+  angle = bearing.to_radians()
+  ((480.0 + cm * 1.54 * angle.sin()) * scale, (276.0 + cm * 1.54 * 0.66 * angle.cos()) * scale)
+}
+
+pub fn aim_at(tab: BrowserTab, bearing: F64, cm: F64) {
+  (x, y) = pixel_of(tab, bearing, cm)
+  tab.point_at(css("canvas"), x, y)
+}
+
+pub fn press_sand(tab: BrowserTab, bearing: F64, cm: F64) {
+  aim_at(tab, bearing, cm)
+  tab.pointer_down()
+  tab.pointer_up()
+}
+
+// Buries a beetle, and waits for the longest hunt to end.
+pub fn give_lesson(tab: BrowserTab, bearing: F64, cm: F64) {
+  press_sand(tab, bearing, cm)
+  tab.hover(css(".caption"))
+  wait(11s)
+}
+
+pub fn sand_color(tab: BrowserTab, bearing: F64, cm: F64) -> TestColor {
+  (x, y) = pixel_of(tab, bearing, cm)
+  tab.color_at(css("canvas"), x, y)
+}
+
+// Bare sand is purple at every hour of the night.
+pub fn is_gold(tab: BrowserTab, bearing: F64, cm: F64) -> Bool {
+  color = sand_color(tab, bearing, cm)
+  color.r > color.b + 15 and color.g > color.b - 10
+}
+
+pub fn news(tab: BrowserTab) -> Text { tab.texts(css(".caption strong")).join("") }
+
+pub fn advice(tab: BrowserTab) -> Text { tab.texts(css(".caption span")).join("") }

@@ -1,0 +1,54 @@
+// The game in hand, and how far the page has got with showing its latest move.
+import ./acts { Act }
+import ./rules/game { Game, Move }
+import ./rules/hunt { Hunt, Listen }
+import ./rules/survey { Survey }
+
+var settled = Game(2)
+var before_move: Game? = none
+
+pub var act = Act.rest
+pub var progress = 0.0
+
+// Tonight's hunts since the page was opened, and how many listens of the latest have been shown.
+pub var finished_hunts = List<Hunt>()
+pub var latest_hunt: Hunt? = none
+var listens_shown = 0
+
+pub live shown = @before_move else @settled
+pub live skill = Survey(@shown)
+pub live listen: Listen? = @latest_hunt?.listens.get(@listens_shown - 1)
+
+pub fn allows(move: Move) -> Bool { @before_move is none and @settled.allows(move) }
+
+pub fn make(move: Move) {
+  if not allows(move) { return }
+  @before_move = @settled
+  @latest_hunt = @settled.play(move)
+  @listens_shown = 0
+  perform(acts.of_hunt(@latest_hunt else return))
+}
+
+action perform(script: List<Act>) {
+  restart if running
+
+  for next in script {
+    begin(next)
+    var last_frame = await Window.next_frame()
+    while @progress < 1.0 {
+      now = await Window.next_frame()
+      @progress = min(1.0, @progress + (now - last_frame) / 1000.0 / next.seconds)
+      last_frame = now
+    }
+  }
+
+  begin(:rest)
+}
+
+fn begin(next: Act) {
+  @act = next
+  @progress = 0.0
+  if next == :listen { @listens_shown += 1 }
+  if next == :react and @latest_hunt is some(done) { @finished_hunts.push(done) }
+  if next.shows_result { @before_move = none }
+}

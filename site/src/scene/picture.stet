@@ -1,0 +1,71 @@
+// The whole picture. It trails a little behind the game, so that nothing in it jumps.
+import ./beetle
+import ./desert
+import ./fan
+import ./fennec { Fennec }
+import ./frame { Frame }
+import ./geometry { Point, eased }
+import ./paint { Pen }
+import ./pit
+
+pub type Picture { kit: Fennec, hour: F64, reach: List<Point> }
+
+pub fn Picture.new(now: Frame) -> Picture {
+  Picture { kit: now.kit(), hour: now.hour(), reach: now.reach }
+}
+
+pub fn Picture.follow(edit self, now: Frame, seconds: F64) {
+  (quickly, slowly) = (1.0 - (-20.0 * seconds).exp(), 1.0 - (-5.0 * seconds).exp())
+  goal = now.kit()
+  @kit = Fennec {
+    ..goal,
+    place: @kit.place.toward(goal.place, quickly),
+    pose: @kit.pose + (goal.pose - @kit.pose) * quickly,
+    west_ear: @kit.west_ear + (goal.west_ear - @kit.west_ear) * slowly,
+    east_ear: @kit.east_ear + (goal.east_ear - @kit.east_ear) * slowly,
+  }
+
+  @hour += (now.hour() - @hour) * slowly
+  for index, point in now.reach { @reach[index] = @reach[index].toward(point, slowly) }
+}
+
+// `clock` drives whatever moves by itself, such as the stars and the kit's tail.
+pub fn Picture.draw(self, pen: Pen, now: Frame, clock: F64) {
+  desert.draw(pen, @hour, clock)
+  pit.draw(pen)
+  pit.draw_reach(pen, @reach)
+  for done in now.finished {
+    if done.hole is some(hole) { beetle.draw_hole(pen, hole, 1.0) }
+  }
+
+  draw_hunt(pen, now, clock)
+  @kit.draw(pen, clock)
+  @draw_flourish(pen, now)
+  if now.aim is some(aimed) { beetle.draw_buried(pen, aimed, clock) }
+}
+
+// A failed hunt stays on the sand until the next move, so that the keeper can see what went wrong.
+fn draw_hunt(pen: Pen, now: Frame, clock: F64) {
+  done = now.latest else return
+  if now.act.shows_result and now.is_catch() { return }
+  if now.listen is some(heard) {
+    fan.draw(pen, heard, if now.act == :listen { eased(now.progress * 2.5) } else { 1.0 })
+  }
+
+  if now.act == :dig and done.hole is some(hole) { beetle.draw_hole(pen, hole, now.progress) }
+  if now.act is :notice | :listen { beetle.draw_rustle(pen, done.beetle, now.progress) }
+  beetle.draw_buried(pen, done.beetle, if now.act.shows_result { 0.0 } else { clock })
+}
+
+fn Picture.draw_flourish(self, pen: Pen, now: Frame) {
+  match now.act {
+    :dig => beetle.draw_flying_sand(
+      pen,
+      @kit.place,
+      if @kit.faces_east { 1.0 } else { -1.0 },
+      now.progress,
+    )
+    :react if now.is_catch() => beetle.draw_tossed(pen, @kit.place, now.progress)
+    else => {}
+  }
+}
