@@ -7,14 +7,14 @@ test "the page opens on the kit at its lookout, with a small patch of gold" {
   tab = open_game()
   expect news(tab) == "Itri is an orphan, and digs in all the wrong places."
   expect sand_color(tab, 180.0, 64.0).r == 0xf3
-  expect is_gold(tab, 10.0, 150.0) and not is_gold(tab, 10.0, 220.0)
+  expect is_gold(tab, 10.0, 150.0) and not is_gold(tab, 10.0, 195.0)
 }
 
 test "a find spreads the gold in its own direction, and nowhere else" {
   tab = open_game()
-  give_lesson(tab, 10.0, 170.0)
+  give_lesson(tab, 10.0, 160.0)
   expect news(tab) == "Caught! Itri's map is corrected around 10° east."
-  expect is_gold(tab, 10.0, 220.0) and not is_gold(tab, -50.0, 120.0)
+  expect is_gold(tab, 10.0, 195.0) and not is_gold(tab, -50.0, 120.0)
 }
 
 test "an unsure kit listens again, digs where its fan points, and learns nothing from a miss" {
@@ -29,17 +29,17 @@ test "an unsure kit listens again, digs where its fan points, and learns nothing
     == [false, true, true, false]
   expect becomes_true(5s, () => tab.is_visible("The fan is narrow enough to dig."))
 
-  // The hole is 40 cm west of the beetle, inside the last fan.
+  // The hole is 44 cm west of the beetle, inside the last fan.
   wait(8s)
-  expect news(tab) == "Itri dug 40 cm wide, and learned nothing."
+  expect news(tab) == "Itri dug 44 cm wide, and learned nothing."
   expect sand_color(tab, -6.0, 250.0).g > 90 and sand_color(tab, 6.0, 250.0).g < 60
-  expect not is_gold(tab, 10.0, 220.0)
+  expect not is_gold(tab, 10.0, 195.0)
 }
 
 test "aiming tells what a find there would teach" {
   tab = open_game()
   aim_at(tab, -30.0, 310.0)
-  expect tab.texts(css(".lesson-tag *")) == ["30° west, 3.0 m", "A find corrects aim 90%, depth 8%"]
+  expect tab.texts(css(".lesson-tag *")) == ["30° west, 3.0 m", "A find corrects aim 80%, depth 8%"]
   tab.hover(css(".caption"))
   expect tab.count(css(".lesson-tag")) == 0
 }

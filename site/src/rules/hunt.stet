@@ -13,7 +13,7 @@ pub const sure_spread = 100
 // The kit hears a beetle more keenly each time, which leaves these percentages of the spread.
 const spread_left = [100, 70, 50]
 
-const longest_step = 35
+const longest_step = 22
 
 pub data Kit { ears: Ears, map: InnerMap, is_hungry: Bool = false }
 

@@ -32,7 +32,7 @@ test "a kit digs at the limit of its doubt, and moves to listen again just past 
 
   hunt = hunt_ahead(map_with(doubt: 69), 240)
   expect hunt.listens.map(listen => (listen.from.south, listen.guess.spread))
-    == [(0, 101), (35, 68)]
+    == [(0, 101), (22, 69)]
   expect hunt.outcome() == :caught
 }
 

@@ -62,7 +62,7 @@ pub fn InnerMap.best_match(self, lag: Int) -> Direction {
 
 // These give the percentage of its error that a find takes away. A beetle underfoot says little
 // about direction, and one at the surface says little about depth.
-pub fn aim_lesson(distance: Distance) -> Int { 5 + (distance - ground.nearest) * 85 / 220 }
+pub fn aim_lesson(distance: Distance) -> Int { 12 + (distance - ground.nearest) * 68 / 220 }
 
 pub table depth_lesson(depth: Depth) -> Int {
   :shallow  => 8

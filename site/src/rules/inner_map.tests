@@ -5,7 +5,7 @@ expect map_with().best_match(600) == 30
 expect map_with(twist: 12).best_match(609) == 42
 expect map_with().best_match(-9999) == -90
 
-expect (aim_lesson(80), aim_lesson(190), aim_lesson(300)) == (5, 47, 90)
+expect (aim_lesson(80), aim_lesson(190), aim_lesson(300)) == (12, 46, 80)
 
 fn taught(take map: InnerMap, beetle: Beetle) -> InnerMap {
   map.learn(beetle, rescued_ears.hear(beetle, ground.lookout, false, Noise {}))
@@ -19,8 +19,8 @@ test "a lesson is strongest in its own direction, and fades to nothing" {
     rescued_ears.lag_from(direction) - map.at(direction).lag
   })
 
-  expect errors == [200, 78, 20, 78, 200]
-  expect (map.at(20).doubt, map.at(55).doubt) == (55, 100)
+  expect errors == [200, 92, 40, 92, 200]
+  expect (map.at(20).doubt, map.at(55).doubt) == (60, 100)
 }
 
 test "a deep beetle teaches depth far better than a shallow one" {

@@ -62,3 +62,12 @@ test "every lazier way of keeping costs at least two more nights a kit" {
   keeper = each(Keeper.timid, :shallow_only, :one_sided, :reckless, :doting)
   expect keeper.nights_for_six_kits() >= Keeper.careful.nights_for_six_kits() + 12
 }
+
+test "however long a kit is neglected, there's somewhere to start teaching it" {
+  var played = Game(each(1..=8))
+  for _ in 0..20 {
+    expect Survey(played).rays.any(ray => ray.reach(:shallow) >= 100)
+    _ = played.play(:sleep)
+    _ = played.play(:begin(:practice))
+  }
+}
