@@ -1,6 +1,6 @@
 @import "stet/look";
 
-@palette { color: #ffc878 }
+@palette { color: #7a6ad8 }
 
 :root {
   --font-heading: "Iowan Old Style", "Palatino Linotype", Palatino, Georgia, serif;
@@ -16,12 +16,14 @@
 
 html, body { background: var(--night); color: var(--ink) }
 
+button.primary { border-color: transparent; background: var(--gold); color: var(--night) }
+button.primary:hover:enabled { background: #ffd99e }
+
 main { padding: 16px; background: none }
 
 .theater { max-width: 960px; border-radius: 16px; overflow: hidden; background: var(--panel) }
 .stage { position: relative }
 canvas { display: block; width: 100%; height: auto; aspect-ratio: 960 / 620 }
-h1 { position: absolute; top: 16px; left: 22px }
 canvas.aiming { cursor: pointer }
 
 .lesson-tag {
@@ -43,3 +45,47 @@ canvas.aiming { cursor: pointer }
 .caption { display: grid; align-content: start; gap: 2px; margin: 0; min-height: 3.2rem; max-width: none }
 .caption strong { font: 600 1.3rem/1.25 var(--font-heading) }
 .caption span { color: var(--faint) }
+.choices { display: flex; flex-wrap: wrap; align-items: center; gap: 8px; min-height: 42px; outline: none }
+.choices > button { min-height: 40px }
+.depths { margin-right: auto }
+.depths button { min-height: 36px }
+.depths button[aria-pressed="true"] { background: #4a4180; color: var(--gold) }
+.depths small { color: inherit; opacity: 0.75 }
+
+.scoreboard {
+  position: absolute;
+  inset: 0 0 auto;
+  display: flex;
+  justify-content: space-between;
+  gap: 8px;
+  padding: 16px 20px;
+  text-shadow: 0 1px 8px #0f0d2280;
+  pointer-events: none;
+}
+
+.scoreboard :is(h1, p, ol) { margin: 0; padding: 0; color: var(--ink) }
+.scoreboard h1 { font-size: 1.75rem }
+.tally { display: grid; align-content: start; justify-items: end; gap: 6px }
+.beetles { display: flex; gap: 5px; list-style: none }
+
+.beetles li {
+  display: grid;
+  place-items: center;
+  width: 30px;
+  height: 30px;
+  margin: 0;
+  border: 1px solid #c8ffe060;
+  border-radius: 50%;
+  background: #0f0d2270;
+  color: #c8ffe0;
+}
+
+.beetles .caught { border-color: var(--gold); background: var(--gold); color: var(--night) }
+.beetles .missed { border-color: transparent; color: var(--faint) }
+.beetles .hand-fed { border: 1px dashed var(--rose); color: var(--rose) }
+
+.belly { display: flex; align-items: center; gap: 4px; font-size: 0.8rem }
+.belly i { width: 18px; height: 7px; border: 1px solid; border-radius: 4px }
+.belly i:first-of-type { margin-left: 4px }
+.belly i.filled { background: currentColor }
+.scoreboard .belly.low { color: var(--rose) }

@@ -18,6 +18,8 @@ pub live beetle: Beetle? = if @under_pointer is some(it) and play.allows(:bury(i
   none
 }
 
+pub fn choose(chosen: Depth) { @depth = chosen }
+
 pub fn follow(event: PointerEvent) {
   @pointer = at(event.x, event.y) * (geometry.width / event.width)
 }

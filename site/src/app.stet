@@ -1,5 +1,7 @@
 // A Fennec Goes Home: teach an orphaned desert fox to hunt by ear.
+import widgets/dialog
 import ./controls { Controls }
+import ./scoreboard { Scoreboard }
 import ./stage { Stage }
 
 view Page() {
@@ -7,9 +9,10 @@ view Page() {
     <section class="theater">
       <div class="stage">
         <Stage/>
-        <h1>"A Fennec Goes Home"</h1>
+        <Scoreboard/>
       </div>
       <Controls/>
     </section>
+    <dialog.ConfirmDialog/>
   </main>
 }

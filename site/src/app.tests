@@ -24,7 +24,7 @@ test "an unsure kit listens again, digs where its fan points, and learns nothing
   expect tab.is_visible("The fan is too wide to dig.")
 
   // The first fan spreads 17.7° to each side.
-  wait(800ms)
+  wait(400ms)
   expect [-34.0, -28.0, 2.0, 8.0].map(bearing => sand_color(tab, bearing, 220.0).b > 95)
     == [false, true, true, false]
   expect becomes_true(5s, () => tab.is_visible("The fan is narrow enough to dig."))

@@ -1,13 +1,80 @@
 // The strip under the picture, with the story so far and the keeper's buttons.
+import icons { Icon }
+import widgets/dialog
+import ./aim
 import ./narration
 import ./play
+import ./rules/ground { Depth }
 
 live caption = narration.caption(play.shown, play.act, play.latest_hunt, play.listen)
+
+action end_night() {
+  skip if running
+
+  left = play.shown.tonight.beetles_left()
+  if left > 0 {
+    detail =
+      "You still have {left.with_noun("beetle", "beetles")}, which won't keep until tomorrow."
+    if not await dialog.confirm("End the night early?", detail: detail, accept: "End the night") {
+      return
+    }
+  }
+
+  play.make(:sleep)
+}
 
 pub view Controls() {
   <div class="controls">
     <p class="caption" role="status">
       <strong>{@caption.news}</strong> <span>{@caption.advice}</span>
     </p>
+    <div class="choices" tabindex="-1">
+      match play.shown.stage() {
+        :practice => {
+          <DepthPicker/>
+          <FeedButton/>
+          <SleepButton/>
+        }
+        else => <button class="primary" on.click={play.make(:begin(:practice))}>
+          <Icon name={icons.bug}/>"Practice tonight"
+        </button>
+      }
+    </div>
   </div>
+}
+
+view DepthPicker() {
+  <div class="segmented depths" role="group" aria-label="Depth">
+    for depth in Depth.all {
+      <button
+        aria-label={depth.label}
+        aria-pressed={aim.depth == depth}
+        on.click={aim.choose(depth)}
+      >
+        {depth.label} <small>"{depth.cm} cm"</small>
+      </button>
+    }
+  </div>
+}
+
+view FeedButton() {
+  is_needed = play.shown.belly == 0 and play.allows(:hand_feed)
+
+  <button
+    class.primary={is_needed}
+    disabled={not play.allows(:hand_feed)}
+    on.click={play.make(:hand_feed)}
+  >
+    <Icon name={icons.hand_heart}/>"Hand-feed"
+  </button>
+}
+
+view SleepButton() {
+  <button
+    class.primary={play.shown.tonight.beetles_left() == 0}
+    disabled={not play.allows(:sleep)}
+    on.click={end_night()}
+  >
+    <Icon name={icons.sunrise}/>"Sleep until dusk"
+  </button>
 }

@@ -32,7 +32,13 @@ pub fn press_sand(tab: BrowserTab, bearing: F64, cm: F64) {
 pub fn give_lesson(tab: BrowserTab, bearing: F64, cm: F64) {
   press_sand(tab, bearing, cm)
   tab.hover(css(".caption"))
-  wait(11s)
+  fast_forward(tab, 10s)
+}
+
+pub fn fast_forward(tab: BrowserTab, time: Duration) {
+  tab.set_frame_rate(1)
+  wait(time)
+  tab.set_frame_rate(5)
 }
 
 pub fn sand_color(tab: BrowserTab, bearing: F64, cm: F64) -> TestColor {

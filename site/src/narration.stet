@@ -19,10 +19,56 @@ fn say(news: Str, advice: Str) -> Caption { Caption { news, advice } }
 
 pub fn caption(shown: Game, act: Act, latest: Hunt?, listen: Listen?) -> Caption {
   name = name_of(shown)
+  if act == :sleep {
+    return say("{name} sleeps through the heat of the day.", "Kits grow in their sleep.")
+  }
+
   if not act.shows_result { return during_hunt(name, listen) }
-  if latest is some(done) { return after_hunt(name, done) }
+  if shown.stage() == :dusk { return at_dusk(shown) }
+
+  usual = if latest is some(done) { after_hunt(name, done) } else { between_hunts(shown) }
+  Caption { ..usual, advice: urgent_advice(shown) else usual.advice }
+}
+
+fn urgent_advice(shown: Game) -> Text? {
+  name = name_of(shown)
+  if shown.tonight.beetles_left() == 0 { return "That was the last beetle. Let {name} sleep." }
+  if shown.belly == 0 {
+    return "{name} is too hungry to hunt, and needs a beetle from your hand."
+  }
+
+  none
+}
+
+fn at_dusk(shown: Game) -> Caption {
+  (name, now) = (name_of(shown), shown.tonight.ears)
+  before = shown.past.last()?.ears else now
+  if now == before {
+    return say("{name}'s ears are fully grown.", "Lessons will last from now on.")
+  }
+
   say(
-    "{name} is an orphan, and digs in all the wrong places.",
+    "{name}'s ears grew: the west by {now.west - before.west} mm, and the east by {now.east - before.east}.",
+    "Old lessons are a little off now.",
+  )
+}
+
+fn between_hunts(shown: Game) -> Caption {
+  name = name_of(shown)
+  if shown.tonight.turns.last() == some(:hand_fed) {
+    return say(
+      "{name} takes the beetle from your fingers.",
+      "That fills a belly, but it teaches nothing and isn't a catch.",
+    )
+  }
+
+  is_new = shown.past.is_empty() and shown.tonight.turns.is_empty()
+  say(
+    if is_new {
+      "{name} is an orphan, and digs in all the wrong places."
+    } else {
+      "{name} is all ears."
+    },
     "Press the sand to bury a beetle. The gold patch is where {name} can find one so far.",
   )
 }

@@ -26,20 +26,25 @@ pub fn make(move: Move) {
   @before_move = @settled
   @latest_hunt = @settled.play(move)
   @listens_shown = 0
-  perform(acts.of_hunt(@latest_hunt else return))
+  if move == :sleep { @finished_hunts.clear() }
+  perform(acts.of_move(move, @latest_hunt))
 }
 
 action perform(script: List<Act>) {
   restart if running
 
+  var elapsed = 0.0
+  var last_frame: F64? = none
   for next in script {
     begin(next)
-    var last_frame = await Window.next_frame()
-    while @progress < 1.0 {
+    while elapsed < next.seconds {
+      @progress = elapsed / next.seconds
       now = await Window.next_frame()
-      @progress = min(1.0, @progress + (now - last_frame) / 1000.0 / next.seconds)
+      elapsed += (now - (last_frame else now)) / 1000.0
       last_frame = now
     }
+
+    elapsed -= next.seconds
   }
 
   begin(:rest)

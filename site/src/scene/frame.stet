@@ -22,11 +22,12 @@ pub data Frame {
 
 pub fn Frame.is_catch(self) -> Bool { @latest?.outcome() == some(:caught) }
 
-// The night wears on as its beetles are used up.
+// The night wears on as its beetles are used up, and the day goes by while the kit sleeps.
 pub fn Frame.hour(self) -> F64 {
   tonight = @shown.tonight
   since_dusk = 2.0 * F64(tonight.turns.size) / F64(tonight.plan?.beetles else 1)
-  4.0 * F64(@shown.past.size) + since_dusk
+  slept = if @act == :sleep { (4.0 - since_dusk) * @progress } else { 0.0 }
+  4.0 * F64(@shown.past.size) + since_dusk + slept
 }
 
 pub fn Frame.kit(self) -> Fennec {
@@ -66,6 +67,8 @@ fn Frame.pose(self) -> Pose {
     :creep | :go_back => pose.trotting
     :pounce => pose.leaping
     :dig => pose.digging
+    :eat => pose.proud
+    :sleep => pose.asleep
     :react => if @is_catch() { pose.proud } else { pose.glum }
   }
 }

@@ -2,6 +2,7 @@
 import ./beetle
 import ./desert
 import ./fan
+import ./feelings
 import ./fennec { Fennec }
 import ./frame { Frame }
 import ./geometry { Point, eased }
@@ -66,6 +67,9 @@ fn Picture.draw_flourish(self, pen: Pen, now: Frame) {
       now.progress,
     )
     :react if now.is_catch() => beetle.draw_tossed(pen, @kit.place, now.progress)
+    :react => feelings.draw_puzzlement(pen, @kit.place, now.progress)
+    :eat => feelings.draw_hearts(pen, @kit.place, now.progress)
+    :sleep => feelings.draw_snores(pen, @kit.place, now.progress)
     else => {}
   }
 }

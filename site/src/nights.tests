@@ -1,0 +1,74 @@
+import test_tabs { BrowserTab, css, wait }
+import ./helpers { advice, give_lesson, is_gold, news, open_game, press_sand }
+
+with test_tabs
+
+// How many beetles the sky shows as caught, missed, hand-fed and still to come.
+fn tally(tab: BrowserTab) -> List<Int> {
+  ["Caught", "Missed", "Hand-fed", "To come"].map(
+    label => tab.count(css("li[aria-label='{label}']"))
+  )
+}
+
+test "a catch isn't given away before the kit has dug" {
+  tab = open_game()
+  press_sand(tab, 10.0, 160.0)
+  wait(3s)
+  expect tally(tab) == [0, 0, 0, 6] and not is_gold(tab, 15.0, 185.0)
+  expect tab.is_disabled("Hand-feed") and tab.is_disabled("Sleep until dusk")
+  wait(8s)
+  expect tally(tab) == [1, 0, 0, 5] and tab.is_visible("Full") and is_gold(tab, 15.0, 185.0)
+}
+
+test "a starving kit has to be hand-fed, which costs one beetle and teaches nothing" {
+  tab = open_game()
+  give_lesson(tab, -50.0, 280.0)
+  expect tab.is_visible("Hungry")
+  tab.click("Deep")
+  give_lesson(tab, 50.0, 280.0)
+  expect news(tab) == "The beetle went still before Itri was sure enough to dig."
+  expect advice(tab).starts_with("Itri is too hungry to hunt")
+
+  give_lesson(tab, 10.0, 100.0)
+  expect tally(tab) == [0, 2, 0, 4]
+  tab.double_click("Hand-feed")
+  tab.click("Shallow")
+  wait(2s)
+  expect tally(tab) == [0, 2, 1, 3] and tab.is_visible("Full")
+  expect is_gold(tab, 10.0, 150.0) and not is_gold(tab, 10.0, 195.0)
+}
+
+test "the gold is for the chosen depth, and a deeper beetle is dug short" {
+  tab = open_game()
+  expect is_gold(tab, -20.0, 90.0)
+  tab.click("Deep")
+  wait(2s)
+  expect not is_gold(tab, -20.0, 90.0)
+  give_lesson(tab, -20.0, 90.0)
+  expect news(tab) == "Right place, but Itri stopped at 17 cm of 24."
+}
+
+test "ending a night early asks first, and the ears grow by dusk" {
+  tab = open_game()
+  tab.click("Sleep until dusk")
+  tab.press("escape")
+  expect tab.is_visible("Night 1 · Practice")
+
+  tab.click("Sleep until dusk")
+  tab.click("End the night")
+  wait(4s)
+  expect tab.is_visible("Night 2 · Dusk")
+  expect news(tab) == "Itri's ears grew: the west by 5 mm, and the east by 9."
+  give_lesson(tab, 10.0, 100.0)
+  tab.click("Practice tonight")
+  expect tab.is_visible("Night 2 · Practice") and tally(tab) == [0, 0, 0, 6]
+}
+
+test "a night has six beetles, and a double press sleeps only once" {
+  tab = open_game()
+  for _ in 0..7 { give_lesson(tab, 10.0, 90.0) }
+  expect tally(tab) == [6, 0, 0, 0] and advice(tab).starts_with("That was the last beetle.")
+  tab.double_click("Sleep until dusk")
+  wait(8s)
+  expect tab.is_visible("Night 2 · Dusk")
+}
