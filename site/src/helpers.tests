@@ -55,3 +55,10 @@ pub fn is_gold(tab: BrowserTab, bearing: F64, cm: F64) -> Bool {
 pub fn news(tab: BrowserTab) -> Text { tab.texts(css(".caption strong")).join("") }
 
 pub fn advice(tab: BrowserTab) -> Text { tab.texts(css(".caption span")).join("") }
+
+// How many beetles the sky shows as caught, missed, hand-fed and still to come.
+pub fn tally(tab: BrowserTab) -> List<Int> {
+  ["Caught", "Missed", "Hand-fed", "To come"].map(
+    label => tab.count(css("li[aria-label='{label}']"))
+  )
+}

@@ -1,14 +1,7 @@
-import test_tabs { BrowserTab, css, wait }
-import ./helpers { advice, give_lesson, is_gold, news, open_game, press_sand }
+import test_tabs { wait }
+import ./helpers { advice, give_lesson, is_gold, news, open_game, press_sand, tally }
 
 with test_tabs
-
-// How many beetles the sky shows as caught, missed, hand-fed and still to come.
-fn tally(tab: BrowserTab) -> List<Int> {
-  ["Caught", "Missed", "Hand-fed", "To come"].map(
-    label => tab.count(css("li[aria-label='{label}']"))
-  )
-}
 
 test "a catch isn't given away before the kit has dug" {
   tab = open_game()

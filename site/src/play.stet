@@ -1,10 +1,14 @@
 // The game in hand, and how far the page has got with showing its latest move.
+import storage
 import ./acts { Act }
 import ./rules/game { Game, Move }
 import ./rules/hunt { Hunt, Listen }
 import ./rules/survey { Survey }
 
-var settled = Game(2)
+const first_kit = 2
+
+// A move is saved as soon as it's made, so leaving in the middle of a hunt changes nothing.
+live saved = storage.slot("fennec", Game(first_kit), on.outside_change: drop_the_show())
 var before_move: Game? = none
 
 pub var act = Act.rest
@@ -15,16 +19,16 @@ pub var finished_hunts = List<Hunt>()
 pub var latest_hunt: Hunt? = none
 var listens_shown = 0
 
-pub live shown = @before_move else @settled
+pub live shown = @before_move else @saved.value
 pub live skill = Survey(@shown)
 pub live listen: Listen? = @latest_hunt?.listens.get(@listens_shown - 1)
 
-pub fn allows(move: Move) -> Bool { @before_move is none and @settled.allows(move) }
+pub fn allows(move: Move) -> Bool { @before_move is none and @saved.value.allows(move) }
 
 pub fn make(move: Move) {
   if not allows(move) { return }
-  @before_move = @settled
-  @latest_hunt = @settled.play(move)
+  @before_move = @saved.value
+  @latest_hunt = @saved.change(it => it.play(move))
   @listens_shown = 0
   if move == :sleep { @finished_hunts.clear() }
   perform(acts.of_move(move, @latest_hunt))
@@ -56,4 +60,11 @@ fn begin(next: Act) {
   if next == :listen { @listens_shown += 1 }
   if next == :react and @latest_hunt is some(done) { @finished_hunts.push(done) }
   if next.shows_result { @before_move = none }
+}
+
+fn drop_the_show() {
+  perform.stop()
+  @latest_hunt = none
+  @finished_hunts.clear()
+  begin(:rest)
 }

@@ -1,4 +1,5 @@
 // What a rustle sounds like to two ears, and how that changes as they grow.
+import json { Json }
 import ./ground { Beetle, Spot }
 
 // Ears are measured in millimeters.
@@ -9,6 +10,7 @@ pub type EarLength = Int where rescued_length <= it <= adult_length
 pub type Spurt = Int where 5 <= it <= 9
 
 pub data Ears { west: EarLength, east: EarLength }
+Ears is Json
 
 pub const rescued_ears = Ears { west: rescued_length, east: rescued_length }
 

@@ -1,4 +1,5 @@
 // The rearing of one kit, from its rescue to its release. Only `Game.play` changes a game.
+import json { Json }
 import random { Rng }
 import ./ears { rescued_ears }
 import ./ground { Beetle }
@@ -20,6 +21,8 @@ pub type Game {
   pub readonly tonight: Night,
 }
   claim @tonight.beetles_left() >= 0
+
+pub Game is Json
 
 pub type Move = begin(Plan) | bury(Beetle) | hunt_wild | hand_feed | sleep
 

@@ -1,4 +1,5 @@
 // One hunt: the kit listens, moves until it's sure enough, and digs.
+import json { Json }
 import random { Rng }
 import ./ears { Ears, Noise, Sound }
 import ./ground { Beetle, Hole, Spot, lookout }
@@ -90,6 +91,7 @@ spec fn follows(earlier: Listen, later: Listen) -> Bool {
 }
 
 pub type Outcome = caught | dug_wide | dug_shallow | too_unsure
+Outcome is Json
 
 pub fn Hunt.outcome(self) -> Outcome {
   claim (result == :caught) == (@hole is some(dug) and dug.uncovers(@beetle))

@@ -1,4 +1,5 @@
 // The kit's inner map: what it expects each direction to sound like, and how a find corrects that.
+import json { Json }
 import random { Rng }
 import ./ears { Sound, rescued_ears }
 import ./ground { Beetle, Depth, Distance }
@@ -19,7 +20,11 @@ pub data Memory {
   doubt: Int,
 }
 
+Memory is Json
+
 pub type InnerMap { memories: Memories }
+pub InnerMap is Json
+
 type Memories = List<Memory> where it.size == 2 * edge + 1
 
 const untaught_doubt = 140

@@ -1,4 +1,5 @@
 // The record of one night, and the rule for release.
+import json { Json }
 import ./ears { Ears }
 import ./hunt { Outcome }
 import ./wild
@@ -10,11 +11,15 @@ pub table Plan | label: Str | beetles: Int {
   trial        | "Trial"    | wild.count
 }
 
+Plan is Json
+
 // Each turn uses up one of the night's beetles.
 pub type Turn = hunted(Outcome) | hand_fed
+Turn is Json
 
 // A night has no plan at dusk, until the keeper chooses one.
 pub data Night { ears: Ears, plan: Plan?, turns: List<Turn> }
+Night is Json
 
 pub type Stage = dusk | practice | trial | failed_trial | released
 

@@ -1,0 +1,44 @@
+import json
+import test_tabs { wait }
+import ./helpers { give_lesson, is_gold, news, open_game, press_sand, tally }
+import ./rules/game { Game }
+
+with test_tabs
+
+test "lessons outlast a reload, and a reload can't take back a miss" {
+  tab = open_game()
+  give_lesson(tab, 10.0, 160.0)
+  press_sand(tab, -60.0, 300.0)
+  tab.reload()
+  wait(400ms)
+  expect tally(tab) == [1, 1, 0, 4] and is_gold(tab, 15.0, 185.0)
+}
+
+test "a move in another tab ends the hunt that this one is showing" {
+  tab = open_game()
+  press_sand(tab, -60.0, 300.0)
+  other = open_game()
+  other.click("Hand-feed")
+  wait(400ms)
+  expect tally(tab) == [0, 1, 1, 4] and tally(other) == [0, 1, 1, 4]
+  expect news(tab) == "Itri takes the beetle from your fingers."
+}
+
+test "a save that's damaged or breaks the rules gives a new kit" {
+  tab = open_game()
+  seven_meals = `"turns":[` + List.filled(7, `"hand_fed"`).join(",") + "]"
+  overfed = json.encode(Game(3)).replace(`"turns":[]`, seven_meals)
+  for (saved, name) in [(json.encode(Game(3)), "Tiziri"), (overfed, "Itri"), ("nonsense", "Itri")] {
+    tab.store(:local, "fennec", saved)
+    tab.reload()
+    expect news(tab).starts_with("{name} is an orphan")
+  }
+}
+
+test "the game goes on when it can't be saved" {
+  tab = open_game()
+  tab.set_storage_full(true)
+  give_lesson(tab, 10.0, 100.0)
+  give_lesson(tab, 10.0, 100.0)
+  expect tally(tab) == [2, 0, 0, 4]
+}
