@@ -89,3 +89,12 @@ canvas.aiming { cursor: pointer }
 .belly i:first-of-type { margin-left: 4px }
 .belly i.filled { background: currentColor }
 .scoreboard .belly.low { color: var(--rose) }
+
+.trial-count { margin: 0 auto 0 0; color: var(--faint) }
+.trial-count b { color: var(--gold); font-size: 1.1rem }
+
+.ending { position: absolute; inset: 60% 0 auto; text-align: center; animation: appear 2s 1s both }
+.ending h2 { margin: 0; font: 600 clamp(1.8rem, 5vw, 3.6rem)/1.2 var(--font-heading) }
+.ending p { max-width: none; color: var(--gold); font-size: 1.1rem }
+
+@keyframes appear { from { opacity: 0 } }

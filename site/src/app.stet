@@ -1,6 +1,7 @@
 // A Fennec Goes Home: teach an orphaned desert fox to hunt by ear.
 import widgets/dialog
 import ./controls { Controls }
+import ./play
 import ./scoreboard { Scoreboard }
 import ./stage { Stage }
 
@@ -8,7 +9,7 @@ view Page() {
   <main class="dark">
     <section class="theater">
       <div class="stage">
-        <Stage/>
+        <Stage key={play.shown.kit_number}/>
         <Scoreboard/>
       </div>
       <Controls/>

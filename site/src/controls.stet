@@ -1,6 +1,7 @@
 // The strip under the picture, with the story so far and the keeper's buttons.
 import icons { Icon }
 import widgets/dialog
+import ./rules/night { catches_for_release }
 import ./aim
 import ./narration
 import ./play
@@ -35,9 +36,21 @@ pub view Controls() {
           <FeedButton/>
           <SleepButton/>
         }
-        else => <button class="primary" on.click={play.make(:begin(:practice))}>
-          <Icon name={icons.bug}/>"Practice tonight"
-        </button>
+        :dusk => <PlanButtons/>
+        :trial => {
+          <TrialCount/>
+          <FeedButton/>
+        }
+        :failed_trial => {
+          <TrialCount/>
+          <SleepButton/>
+        }
+        :released => {
+          <TrialCount/>
+          <button class="primary" disabled={play.act != :rest} on.click={play.rescue_another()}>
+            "Rescue another kit"
+          </button>
+        }
       }
     </div>
   </div>
@@ -77,4 +90,25 @@ view SleepButton() {
   >
     <Icon name={icons.sunrise}/>"Sleep until dusk"
   </button>
+}
+
+view PlanButtons() {
+  is_ready = play.skill.is_ready()
+
+  <button class.primary={not is_ready} on.click={play.make(:begin(:practice))}>
+    <Icon name={icons.bug}/>"Practice tonight"
+  </button>
+  <button class.primary={is_ready} on.click={play.make(:begin(:trial))}>
+    <Icon name={icons.moon_star}/>"Hold the trial"
+  </button>
+}
+
+view TrialCount() {
+  tonight = play.shown.tonight
+
+  <p class="trial-count">
+    <b>{tonight.catches().with_noun("unaided catch", "unaided catches")}</b>
+    " · {catches_for_release} needed"
+    if tonight.hand_fed() > 0 { " · {tonight.hand_fed()} hand-fed, not counted" }
+  </p>
 }

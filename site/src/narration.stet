@@ -2,6 +2,8 @@
 import ./acts { Act }
 import ./rules/game { Game }
 import ./rules/hunt { Hunt, Listen }
+import ./rules/night { catches_for_release }
+import ./rules/wild
 
 const names: List<Text> = ["Tafat", "Azru", "Itri", "Tiziri", "Anzar", "Nour", "Zuzu", "Sahel"]
 
@@ -25,6 +27,7 @@ pub fn caption(shown: Game, act: Act, latest: Hunt?, listen: Listen?) -> Caption
 
   if not act.shows_result { return during_hunt(name, listen) }
   if shown.stage() == :dusk { return at_dusk(shown) }
+  if shown.stage() is :failed_trial | :released { return verdict(shown) }
 
   usual = if latest is some(done) { after_hunt(name, done) } else { between_hunts(shown) }
   Caption { ..usual, advice: urgent_advice(shown) else usual.advice }
@@ -37,7 +40,21 @@ fn urgent_advice(shown: Game) -> Text? {
     return "{name} is too hungry to hunt, and needs a beetle from your hand."
   }
 
+  if shown.stage() == :trial {
+    return "These beetles are wild, and {name} has to find them alone."
+  }
+
   none
+}
+
+fn verdict(shown: Game) -> Caption {
+  (name, catches) = (name_of(shown), shown.tonight.catches())
+  news = "{name} caught {catches} of {wild.count} unaided"
+  if shown.stage() == :released {
+    return say("{news}, and doesn't need you any more.", "That was the whole idea.")
+  }
+
+  say("{news}, and stays with you for now.", "Sleep, and then practice where the gold runs short.")
 }
 
 fn at_dusk(shown: Game) -> Caption {
@@ -49,7 +66,7 @@ fn at_dusk(shown: Game) -> Caption {
 
   say(
     "{name}'s ears grew: the west by {now.west - before.west} mm, and the east by {now.east - before.east}.",
-    "Old lessons are a little off now.",
+    "Old lessons are a little off now. Practice, or try for {catches_for_release} of {wild.count} wild beetles?",
   )
 }
 

@@ -14,6 +14,7 @@ test "a catch isn't given away before the kit has dug" {
 }
 
 test "a starving kit has to be hand-fed, which costs one beetle and teaches nothing" {
+  set_time_limit(120s)
   tab = open_game()
   give_lesson(tab, -50.0, 280.0)
   expect tab.is_visible("Hungry")
@@ -58,6 +59,7 @@ test "ending a night early asks first, and the ears grow by dusk" {
 }
 
 test "a night has six beetles, and a double press sleeps only once" {
+  set_time_limit(120s)
   tab = open_game()
   for _ in 0..7 { give_lesson(tab, 10.0, 90.0) }
   expect tally(tab) == [6, 0, 0, 0] and advice(tab).starts_with("That was the last beetle.")

@@ -13,6 +13,7 @@ var before_move: Game? = none
 
 pub var act = Act.rest
 pub var progress = 0.0
+pub var is_hurried = false
 
 // Tonight's hunts since the page was opened, and how many listens of the latest have been shown.
 pub var finished_hunts = List<Hunt>()
@@ -34,6 +35,21 @@ pub fn make(move: Move) {
   perform(acts.of_move(move, @latest_hunt))
 }
 
+pub fn toggle_hurry() { @is_hurried = not @is_hurried }
+
+pub fn rescue_another() {
+  @saved.set(Game(@saved.value.kit_number + 1))
+  drop_the_show()
+}
+
+// A trial goes on by itself, and waits only for a kit that has to be fed.
+task run_trial {
+  run while @act == :rest and allows(:hunt_wild)
+
+  await sleep(300ms)
+  make(:hunt_wild)
+}
+
 action perform(script: List<Act>) {
   restart if running
 
@@ -44,7 +60,7 @@ action perform(script: List<Act>) {
     while elapsed < next.seconds {
       @progress = elapsed / next.seconds
       now = await Window.next_frame()
-      elapsed += (now - (last_frame else now)) / 1000.0
+      elapsed += (now - (last_frame else now)) / 1000.0 * (if @is_hurried { 3.0 } else { 1.0 })
       last_frame = now
     }
 

@@ -71,6 +71,12 @@ pub view Stage() {
     on.keydown={aim.press_key(event)}
   ></canvas>
   if aim.beetle is some(beetle) { <LessonTag beetle={beetle}/> }
+  if play.shown.stage() == :released and play.act == :rest {
+    <hgroup class="ending">
+      <h2>"{narration.name_of(play.shown)} goes home"</h2>
+      <p>"Released on night {play.shown.night_number()}"</p>
+    </hgroup>
+  }
 }
 
 view LessonTag(beetle: Beetle) {

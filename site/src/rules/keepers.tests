@@ -7,7 +7,7 @@ pub type Keeper = careful | timid | shallow_only | one_sided | reckless | doting
 
 pub fn Keeper.choose(self, played: Game) -> Move {
   if played.stage() == :dusk {
-    is_due = Survey(played).readiness() >= 80 or played.night_number() % 7 == 0
+    is_due = Survey(played).is_ready() or played.night_number() % 7 == 0
     return :begin(if is_due { :trial } else { :practice })
   }
 
@@ -34,6 +34,15 @@ fn at_weakest(seen: Survey, depths: [Depth], westmost: Int) -> Beetle {
   deepest = depths.last_where(depth => weakest.reach(depth) >= 90) else :shallow
   distance = (weakest.reach(deepest) * 9 / 10).clamp(80, 300)
   Beetle { bearing: weakest.bearing, distance, depth: deepest }
+}
+
+pub fn Keeper.game_at_dusk(self, kit_number: Int, night: Int) -> Game {
+  var played = Game(kit_number)
+  while played.night_number() < night and played.stage() != :released {
+    _ = played.play(@choose(played))
+  }
+
+  played
 }
 
 // The night on which this keeper's kit goes home, if it does within `nights`.

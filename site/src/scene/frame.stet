@@ -22,6 +22,8 @@ pub data Frame {
 
 pub fn Frame.is_catch(self) -> Bool { @latest?.outcome() == some(:caught) }
 
+pub fn Frame.is_farewell(self) -> Bool { @shown.stage() == :released and @act == :rest }
+
 // The night wears on as its beetles are used up, and the day goes by while the kit sleeps.
 pub fn Frame.hour(self) -> F64 {
   tonight = @shown.tonight

@@ -1,7 +1,9 @@
 // The whole picture. It trails a little behind the game, so that nothing in it jumps.
+import browser
 import ./beetle
 import ./desert
 import ./fan
+import ./farewell
 import ./feelings
 import ./fennec { Fennec }
 import ./frame { Frame }
@@ -9,7 +11,7 @@ import ./geometry { Point, eased }
 import ./paint { Pen }
 import ./pit
 
-pub type Picture { kit: Fennec, hour: F64, reach: List<Point> }
+pub type Picture { kit: Fennec, hour: F64, reach: List<Point>, farewell_seconds: F64 = 0.0 }
 
 pub fn Picture.new(now: Frame) -> Picture {
   Picture { kit: now.kit(), hour: now.hour(), reach: now.reach }
@@ -17,7 +19,8 @@ pub fn Picture.new(now: Frame) -> Picture {
 
 pub fn Picture.follow(edit self, now: Frame, seconds: F64) {
   (quickly, slowly) = (1.0 - (-20.0 * seconds).exp(), 1.0 - (-5.0 * seconds).exp())
-  goal = now.kit()
+  @farewell_seconds = if now.is_farewell() { @farewell_seconds + seconds } else { 0.0 }
+  goal = if now.is_farewell() { farewell.leaving(now.kit(), @farewell_seconds) } else { now.kit() }
   @kit = Fennec {
     ..goal,
     place: @kit.place.toward(goal.place, quickly),
@@ -33,6 +36,11 @@ pub fn Picture.follow(edit self, now: Frame, seconds: F64) {
 // `clock` drives whatever moves by itself, such as the stars and the kit's tail.
 pub fn Picture.draw(self, pen: Pen, now: Frame, clock: F64) {
   desert.draw(pen, @hour, clock)
+  pit.draw_lookout(pen)
+  farewell.draw_wild_fennecs(pen, @farewell_seconds, clock)
+
+  // The pit fades away once the kit has no more use for it.
+  pen.global_alpha = 1.0 - eased(@farewell_seconds / 2.0)
   pit.draw(pen)
   pit.draw_reach(pen, @reach)
   for done in now.finished {
@@ -40,6 +48,8 @@ pub fn Picture.draw(self, pen: Pen, now: Frame, clock: F64) {
   }
 
   draw_hunt(pen, now, clock)
+  pen.global_alpha = 1
+
   @kit.draw(pen, clock)
   @draw_flourish(pen, now)
   if now.aim is some(aimed) { beetle.draw_buried(pen, aimed, clock) }

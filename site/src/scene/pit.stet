@@ -24,8 +24,6 @@ pub fn draw(pen: Pen) {
     line(pen, ends, "#ffe9d024", 1.0)
     label(pen, compass_mark(bearing), lookout.out(F64(bearing), 324.0), 12, "#ffe9d0b0")
   }
-
-  draw_lookout(pen)
 }
 
 fn compass_mark(bearing: Int) -> Text {
@@ -39,7 +37,7 @@ fn arc(distance: Int) -> List<Point> {
   )
 }
 
-fn draw_lookout(pen: Pen) {
+pub fn draw_lookout(pen: Pen) {
   placed(pen, lookout, 0.0, at(1.0, 1.0), () => {
     oval(pen, at(0.0, 14.0), 76.0, 14.0, "#120e3038")
     shape(pen, "M-64-2L-62 12L-34 21L24 22L60 13L65-3Z", "#46365a")

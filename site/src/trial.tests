@@ -1,0 +1,51 @@
+import json
+import test_tabs { css }
+import ./helpers { fast_forward, give_lesson, news, open_game, tally }
+import ./rules/game { Game }
+import ./rules/keepers { Keeper }
+
+with test_tabs
+
+test "a well taught kit feeds itself through a trial, and goes home" {
+  set_time_limit(120s)
+  tab = open_game(saved: Keeper.careful.game_at_dusk(2, 4))
+  expect tab.texts(css("button.primary")) == ["Hold the trial"]
+  tab.click("Hold the trial")
+  fast_forward(tab, 80s)
+  expect tally(tab) == [9, 1, 0, 0]
+  expect tab.texts(css(".trial-count")) == ["9 unaided catches · 8 needed"]
+  expect tab.texts(css(".ending *")) == ["Itri goes home", "Released on night 4"]
+
+  tab.double_click("Rescue another kit")
+  expect news(tab).starts_with("Tiziri is an orphan") and tab.count(css(".ending")) == 0
+}
+
+test "an untaught kit's trial waits for it to be fed" {
+  tab = open_game(saved: Keeper.doting.game_at_dusk(2, 2))
+  expect tab.texts(css("button.primary")) == ["Practice tonight"]
+  tab.click("Hold the trial")
+  fast_forward(tab, 30s)
+  expect tally(tab) == [0, 2, 0, 8]
+  tab.click("Hand-feed")
+  fast_forward(tab, 13s)
+  expect tally(tab) == [0, 3, 1, 6]
+}
+
+test "seven catches and a hand-fed meal don't make eight" {
+  turns = List.filled(7, `{"hunted":"caught"}`) + List.filled(2, `{"hunted":"dug_wide"}`)
+  saved = json.encode(Game(2))
+    .replace(`"practice"`, `"trial"`)
+    .replace(`"belly":2`, `"belly":0`)
+    .replace(`"turns":[]`, `"turns":[` + turns.join(",") + "]")
+  tab = open_game(saved: json.decode<Game>(saved))
+  tab.click("Hand-feed")
+  fast_forward(tab, 4s)
+  expect news(tab) == "Itri caught 7 of 10 unaided, and stays with you for now."
+  expect tab.texts(css(".trial-count"))
+    == ["7 unaided catches · 8 needed · 1 hand-fed, not counted"]
+  expect tab.count(css(".ending")) == 0
+
+  tab.click("Sleep until dusk")
+  fast_forward(tab, 5s)
+  expect tab.is_visible("Night 2 · Dusk")
+}
