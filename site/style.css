@@ -16,12 +16,34 @@
 
 html, body { background: var(--night); color: var(--ink) }
 
+main.dark {
+  --foreground: var(--ink);
+  --muted-foreground: var(--faint);
+  --background: var(--night);
+  --card: var(--panel);
+  --popover: var(--panel);
+  --border: var(--edge);
+  --muted: #2b2750;
+  --secondary: #322d5c;
+  --accent: #3d376e;
+}
+
+h1, h2 { font-family: var(--font-heading) }
 button.primary { border-color: transparent; background: var(--gold); color: var(--night) }
 button.primary:hover:enabled { background: #ffd99e }
 
-main { padding: 16px; background: none }
+/* The picture is as large as it can be while its controls still fit in the window. */
+main {
+  display: grid;
+  grid-template-columns: minmax(0, max(680px, (100dvh - 166px) * 960 / 620)) 292px;
+  place-content: center;
+  gap: 14px;
+  min-height: 100dvh;
+  padding: 14px;
+  background: none;
+}
 
-.theater { max-width: 960px; border-radius: 16px; overflow: hidden; background: var(--panel) }
+.theater { align-self: start; border-radius: 16px; overflow: hidden; background: var(--panel) }
 .stage { position: relative }
 canvas { display: block; width: 100%; height: auto; aspect-ratio: 960 / 620 }
 canvas.aiming { cursor: pointer }
@@ -98,3 +120,68 @@ canvas.aiming { cursor: pointer }
 .ending p { max-width: none; color: var(--gold); font-size: 1.1rem }
 
 @keyframes appear { from { opacity: 0 } }
+
+.notebook { display: flex; flex-direction: column; gap: 10px }
+
+.notebook section {
+  display: grid;
+  flex: auto;
+  align-content: space-between;
+  gap: 7px;
+  padding: 12px 16px;
+  border-radius: 16px;
+  background: var(--panel);
+}
+
+.notebook h2 { display: flex; justify-content: space-between; margin: 0; font-size: 1.1rem }
+.notebook output { color: var(--gold) }
+.notebook :is(p, dl) { margin: 0; color: var(--faint); font-size: 0.8rem; line-height: 1.45 }
+.notebook section > svg { display: block; width: 100%; max-width: 320px; margin-inline: auto }
+
+.hearing text { fill: var(--faint); font-size: 11px }
+.hearing .strong { fill: var(--ink); font-weight: 600 }
+.trace { fill: none; stroke: var(--aqua); stroke-width: 1.4; stroke-linejoin: round }
+.reading { min-height: 3.5rem }
+dl.reading { display: grid; grid-template-columns: 1fr auto; gap: 0 }
+.reading :is(dt, dd) { margin: 0; font: inherit }
+.reading dd { color: var(--aqua); font-weight: 600; text-align: right }
+.reading dd.unsure { color: #e2a8ff }
+
+.inner-map line { stroke: var(--edge) }
+.inner-map path { fill: none; stroke: currentColor; stroke-width: 1.5 }
+.inner-map circle { fill: currentColor }
+.inner-map g > * { transition: d 0.8s, cx 0.8s, cy 0.8s }
+.inner-map .true { color: var(--gold) }
+.inner-map .near { color: #e79fb4 }
+.inner-map .astray { color: #9083e0 }
+
+.gauge { display: grid; grid-template-columns: 4rem 1fr 2.6rem; align-items: center; font-size: 0.8rem }
+.gauge div { height: 8px; border-radius: 4px; background: var(--edge); overflow: hidden }
+.gauge i { display: block; height: 100%; background: var(--gold); transition: width 0.8s }
+.gauge b { text-align: right }
+
+@media (max-width: 960px) {
+  main { grid-template-columns: minmax(0, 1fr); align-content: start }
+  .notebook { display: grid; grid-template-columns: repeat(auto-fit, minmax(230px, 1fr)) }
+}
+
+/* On a phone the sky is too small to write on, so the scoreboard goes above it. */
+@media (max-width: 600px) {
+  main { padding: 0 0 14px }
+  .theater { border-radius: 0 }
+  .notebook { padding-inline: 12px }
+  .stage { margin-top: 92px }
+  .scoreboard { top: -92px; flex-direction: column; gap: 10px; padding: 14px 12px }
+  .scoreboard hgroup, .tally { display: flex; flex-direction: row; align-items: center; justify-content: space-between }
+  .scoreboard h1 { font-size: 1.25rem }
+  .beetles { gap: 2px }
+  .beetles li { width: 21px; height: 21px }
+  .beetles svg { width: 13px; height: 13px }
+  .belly { font-size: 0.7rem }
+  .belly i { width: 8px }
+  .controls { padding-inline: 12px }
+  .caption { min-height: 5.6rem }
+  .caption strong { font-size: 1.1rem }
+  .depths, .trial-count { width: 100% }
+  .choices button { flex: 1 }
+}

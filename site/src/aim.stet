@@ -27,7 +27,8 @@ pub fn follow(event: PointerEvent) {
 pub fn clear() { @pointer = none }
 
 pub fn press(event: PointerEvent) {
-  follow(event)
+  // A click's position is rounded to whole pixels, so the aim that's showing is preferred.
+  if @pointer is none { follow(event) }
   bury()
 
   // A finger doesn't stay over the sand, as a mouse does.

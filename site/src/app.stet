@@ -1,6 +1,9 @@
 // A Fennec Goes Home: teach an orphaned desert fox to hunt by ear.
 import widgets/dialog
 import ./controls { Controls }
+import ./notebook/hearing { Hearing }
+import ./notebook/map_chart { MapChart }
+import ./notebook/readiness { Readiness }
 import ./play
 import ./scoreboard { Scoreboard }
 import ./stage { Stage }
@@ -14,6 +17,11 @@ view Page() {
       </div>
       <Controls/>
     </section>
+    <aside class="notebook" aria-label="The keeper's notebook">
+      <Hearing/>
+      <MapChart/>
+      <Readiness/>
+    </aside>
     <dialog.ConfirmDialog/>
   </main>
 }

@@ -73,3 +73,11 @@ test "a tap buries a beetle, and an interrupted touch doesn't" {
   wait(11s)
   expect news(tab).starts_with("Caught!") and tab.count(css(".lesson-tag")) == 0
 }
+
+test "the page fits a phone, where a press lands in the same place" {
+  tab = open_game()
+  tab.resize(360, 740)
+  give_lesson(tab, 0.0, 120.0)
+  expect news(tab) == "Caught! Itri's map is corrected straight ahead."
+  expect not tab.overflows_horizontally(css("html"))
+}

@@ -14,6 +14,10 @@ pub fn direction(bearing: Int) -> Text {
   if bearing < 0 { "{-bearing}° west" } else { "{bearing}° east" }
 }
 
+fn around(bearing: Int) -> Text {
+  if bearing == 0 { direction(0) } else { "around {direction(bearing)}" }
+}
+
 // Says what has just happened, and then what it means or what to do about it.
 pub data Caption { news: Text, advice: Text }
 
@@ -101,7 +105,7 @@ fn after_hunt(name: Str, done: Hunt) -> Caption {
   (beetle, hole) = (done.beetle, done.last_listen().estimate())
   match done.outcome() {
     :caught => say(
-      "Caught! {name}'s map is corrected around {direction(beetle.bearing)}.",
+      "Caught! {name}'s map is corrected {around(beetle.bearing)}.",
       "Far beetles teach aim and deep ones teach depth, so try just inside the gold's edge.",
     )
     :dug_wide => say(

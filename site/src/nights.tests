@@ -39,7 +39,7 @@ test "the gold is for the chosen depth, and a deeper beetle is dug short" {
   wait(2s)
   expect not is_gold(tab, -20.0, 90.0)
   give_lesson(tab, -20.0, 90.0)
-  expect news(tab) == "Right place, but Itri stopped at 17 cm of 24."
+  expect news(tab) == "Right place, but Itri stopped at 18 cm of 24."
 }
 
 test "ending a night early asks first, and the ears grow by dusk" {

@@ -65,6 +65,7 @@ pub view Stage() {
     aria-label="The sand pit. Aim with the arrow keys, and press Enter to bury a beetle."
     class.aiming={aim.beetle is not none}
     on.mount={await animate(element)}
+    on.pointerdown={aim.follow(event)}
     on.pointermove={aim.follow(event)}
     on.pointerleave={aim.clear()}
     on.click={aim.press(event)}
