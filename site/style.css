@@ -123,7 +123,7 @@ canvas.aiming { cursor: pointer }
 
 .notebook { display: flex; flex-direction: column; gap: 10px }
 
-.notebook section {
+.notebook > section {
   display: grid;
   flex: auto;
   align-content: space-between;
@@ -133,9 +133,9 @@ canvas.aiming { cursor: pointer }
   background: var(--panel);
 }
 
-.notebook h2 { display: flex; justify-content: space-between; margin: 0; font-size: 1.1rem }
+.notebook > section h2 { display: flex; justify-content: space-between; margin: 0; font-size: 1.1rem }
 .notebook output { color: var(--gold) }
-.notebook :is(p, dl) { margin: 0; color: var(--faint); font-size: 0.8rem; line-height: 1.45 }
+.notebook > section :is(p, dl) { margin: 0; color: var(--faint); font-size: 0.8rem; line-height: 1.45 }
 .notebook section > svg { display: block; width: 100%; max-width: 320px; margin-inline: auto }
 
 .hearing text { fill: var(--faint); font-size: 11px }
@@ -159,6 +159,37 @@ dl.reading { display: grid; grid-template-columns: 1fr auto; gap: 0 }
 .gauge div { height: 8px; border-radius: 4px; background: var(--edge); overflow: hidden }
 .gauge i { display: block; height: 100%; background: var(--gold); transition: width 0.8s }
 .gauge b { text-align: right }
+
+.tools { display: flex; grid-column: 1 / -1; gap: 6px }
+
+.tools button {
+  flex: 1;
+  flex-direction: column;
+  gap: 2px;
+  height: auto;
+  padding: 7px 0 5px;
+  border-radius: 12px;
+  background: var(--panel);
+  font-size: 0.75rem;
+}
+
+.tools button svg { width: 17px; height: 17px; margin: 0 }
+.tools button:hover { background: var(--muted) }
+.tools button[aria-pressed="true"] { background: #4a4180; color: var(--gold) }
+
+dialog.leaf { width: min(42rem, 100vw - 24px); max-width: none }
+.leaf h2 { font-size: 1.5rem; outline: none }
+.leaf dl.shortcuts { display: grid; grid-template-columns: repeat(auto-fit, minmax(10rem, 1fr)); gap: 0 24px }
+.guide { display: grid; gap: 12px; padding: 0 }
+.guide li { display: flex; gap: 14px; margin: 0 }
+.guide svg { flex: none; width: 22px; height: 22px; color: var(--gold) }
+.guide p { max-width: none; margin: 0; color: var(--faint) }
+.guide b { color: var(--ink) }
+
+@media (min-width: 961px) and (max-height: 700px) {
+  .notebook { gap: 6px }
+  .notebook > section { gap: 3px; padding-block: 8px }
+}
 
 @media (max-width: 960px) {
   main { grid-template-columns: minmax(0, 1fr); align-content: start }

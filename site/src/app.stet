@@ -1,5 +1,6 @@
 // A Fennec Goes Home: teach an orphaned desert fox to hunt by ear.
 import widgets/dialog
+import ./toolbar { Toolbar }
 import ./controls { Controls }
 import ./notebook/hearing { Hearing }
 import ./notebook/map_chart { MapChart }
@@ -9,7 +10,7 @@ import ./scoreboard { Scoreboard }
 import ./stage { Stage }
 
 view Page() {
-  <main class="dark">
+  <main class="dark" on.keydown={toolbar.press_key(event)}>
     <section class="theater">
       <div class="stage">
         <Stage key={play.shown.kit_number}/>
@@ -18,6 +19,7 @@ view Page() {
       <Controls/>
     </section>
     <aside class="notebook" aria-label="The keeper's notebook">
+      <Toolbar/>
       <Hearing/>
       <MapChart/>
       <Readiness/>

@@ -1,0 +1,58 @@
+import test_tabs { css, wait }
+import ./helpers { fast_forward, news, open_game, press_sand, tally }
+import ./rules/game { Game, Move }
+import ./rules/ground { Beetle }
+
+with test_tabs
+
+test "the diary keeps catches, misses and hand-fed meals apart" {
+  near = Move.bury(Beetle { bearing: 10, distance: 80, depth: :shallow })
+  far = Move.bury(Beetle { bearing: -60, distance: 300, depth: :shallow })
+  var played = Game(2)
+  for move in [far, far, :hand_feed, near, near, near, :sleep, :begin(:practice), far, :sleep] {
+    _ = played.play(move)
+  }
+
+  tab = open_game(saved: played)
+  tab.click("Diary")
+  wait(400ms)
+  expect tab.texts(css("tbody tr")).filter(row => row != "")
+    == ["1 Practice 60 and 60 mm 3 2 1", "2 Practice 65 and 69 mm 0 1 0"]
+  expect tab.bounding_box(css("table")).width < tab.bounding_box(css("dialog")).width
+}
+
+test "starting over asks first, and drops a hunt that's under way" {
+  tab = open_game()
+  press_sand(tab, 10.0, 120.0)
+  for label in ["Diary", "Start over", "Cancel"] { tab.click(label) }
+  expect news(tab) == "Something rustles under the sand."
+
+  for label in ["Diary", "Start over", "Take a new kit"] { tab.click(label) }
+  fast_forward(tab, 10s)
+  expect news(tab).starts_with("Tiziri is an orphan") and tally(tab) == [0, 0, 0, 6]
+}
+
+test "Fast plays a hunt in a third of the time" {
+  tab = open_game()
+  tab.click("Fast")
+  press_sand(tab, 10.0, 120.0)
+  wait(2400ms)
+  expect tally(tab) == [1, 0, 0, 5]
+}
+
+test "the shortcuts work, except behind the guide" {
+  tab = open_game()
+  tab.press("?")
+  tab.press("h")
+  tab.click("Back to the sand")
+  expect tally(tab) == [0, 0, 0, 6]
+
+  tab.press("h")
+  tab.press("3")
+  expect tally(tab) == [0, 0, 1, 5] and tab.attribute("Deep", "aria-pressed") == "true"
+}
+
+test "nothing that a person does at random breaks the page" {
+  set_time_limit(120s)
+  open_game().run_random_steps(60)
+}
