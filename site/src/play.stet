@@ -1,4 +1,5 @@
 // The game in hand, and how far the page has got with showing its latest move.
+import ./sound
 import storage
 import ./acts { Act }
 import ./rules/game { Game, Move }
@@ -76,6 +77,18 @@ fn begin(next: Act) {
   if next == :listen { @listens_shown += 1 }
   if next == :react and @latest_hunt is some(done) { @finished_hunts.push(done) }
   if next.shows_result { @before_move = none }
+  play_sound_for(next)
+}
+
+fn play_sound_for(next: Act) {
+  match next {
+    :listen => sound.rustle(@listen?.sound else return)
+    :react if @shown.stage() == :released => sound.chime([392.0, 523.3, 659.3, 784.0, 1046.5])
+    :react if @latest_hunt?.outcome() == some(:caught) => sound.chime([523.3, 659.3, 784.0])
+    :react => sound.chime([293.7, 246.9])
+    :eat => sound.chime([392.0, 392.0])
+    else => {}
+  }
 }
 
 fn drop_the_show() {

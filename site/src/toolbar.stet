@@ -2,6 +2,7 @@
 import icons { Icon }
 import widgets/dialog
 import widgets/shortcuts { Command }
+import ./sound
 import ./aim
 import ./diary { Diary }
 import ./guide { Guide }
@@ -56,6 +57,9 @@ pub view Toolbar() {
     <button on.click={@open_sheet = :diary}><Icon name={icons.book_open}/>"Diary"</button>
     <button aria-pressed={play.is_hurried} on.click={play.toggle_hurry()}>
       <Icon name={icons.fast_forward}/>"Fast"
+    </button>
+    <button aria-pressed={sound.is_on} on.click={sound.toggle()}>
+      <Icon name={if sound.is_on { icons.volume_2 } else { icons.volume_x }}/>"Sound"
     </button>
   </div>
   match @open_sheet {

@@ -40,6 +40,15 @@ test "Fast plays a hunt in a third of the time" {
   expect tally(tab) == [1, 0, 0, 5]
 }
 
+test "sound starts off, and a hunt plays through with it on" {
+  tab = open_game()
+  expect tab.attribute("Sound", "aria-pressed") == "false"
+  tab.click("Sound")
+  press_sand(tab, 10.0, 120.0)
+  fast_forward(tab, 10s)
+  expect tab.attribute("Sound", "aria-pressed") == "true" and tally(tab) == [1, 0, 0, 5]
+}
+
 test "the shortcuts work, except behind the guide" {
   tab = open_game()
   tab.press("?")
