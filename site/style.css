@@ -177,7 +177,7 @@ dl.reading { display: grid; grid-template-columns: 1fr auto; gap: 0 }
 .tools button:hover { background: var(--muted) }
 .tools button[aria-pressed="true"] { background: #4a4180; color: var(--gold) }
 
-dialog.leaf { width: min(42rem, 100vw - 24px); max-width: none }
+dialog.leaf { width: min(44rem, 100vw - 24px); max-width: none }
 .leaf h2 { font-size: 1.5rem; outline: none }
 .leaf dl.shortcuts { display: grid; grid-template-columns: repeat(auto-fit, minmax(10rem, 1fr)); gap: 0 24px }
 .guide { display: grid; gap: 12px; padding: 0 }

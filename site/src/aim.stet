@@ -18,6 +18,9 @@ pub live beetle: Beetle? = if @under_pointer is some(it) and play.allows(:bury(i
   none
 }
 
+// The pointer is often still where the kit has just dug, and mustn't hide how that went.
+pub live preview: Beetle? = if play.act == :react { none } else { @beetle }
+
 pub fn choose(chosen: Depth) { @depth = chosen }
 
 pub fn follow(event: PointerEvent) {

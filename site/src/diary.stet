@@ -27,7 +27,7 @@ fn entries_of(shown: Game) -> List<Entry> {
 pub view Diary() {
   live columns = [
     column("night", "Night", width: 80),
-    column("plan", "Plan", width: 90),
+    column("plan", "Plan", width: 128),
     column("ears", "Ears", sortable: false, width: 136),
     column("caught", "Caught", width: 96),
     column("missed", "Missed", width: 96),

@@ -1,6 +1,6 @@
 // The game in hand, and how far the page has got with showing its latest move.
-import ./sound
 import storage
+import ./sound
 import ./acts { Act }
 import ./rules/game { Game, Move }
 import ./rules/hunt { Hunt, Listen }

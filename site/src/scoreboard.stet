@@ -5,7 +5,7 @@ import ./rules/game { Belly, full_belly }
 import ./rules/night { Turn }
 
 table appetite(belly: Belly) -> Str {
-  0    => "Too hungry to hunt"
+  0    => "Famished"
   1    => "Hungry"
   2    => "Peckish"
   else => "Full"

@@ -1,6 +1,6 @@
 // The page's sounds. With headphones, a rustle comes from the side that the kit hears it on.
-import ./rules/ears { Sound }
 import browser
+import ./rules/ears { Sound }
 
 pub var is_on = false
 
@@ -13,7 +13,9 @@ pub fn toggle() {
   chime([784.0])
 }
 
-fn speakers() -> AudioContext? { if @is_on { @audio } else { none } }
+fn speakers() -> AudioContext? {
+  if @is_on { @audio } else { none }
+}
 
 pub fn rustle(heard: Sound) {
   context = speakers() else return
@@ -28,7 +30,9 @@ pub fn rustle(heard: Sound) {
 // Plays these notes, in hertz, one after another.
 pub fn chime(notes: [F64]) {
   context = speakers() else return
-  for index, note in notes { pluck(context, context.destination, note, F64(index) * 0.11, 0.9) }
+  for index, note in notes {
+    pluck(context, context.destination, note, F64(index) * 0.11, 0.9)
+  }
 }
 
 fn pluck(context: AudioContext, output: AudioNode, frequency: F64, delay: F64, seconds: F64) {

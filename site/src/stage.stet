@@ -22,7 +22,7 @@ fn current_frame() -> Frame {
     listen: play.listen,
     finished: play.finished_hunts,
     reach: @reach,
-    aim: aim.beetle,
+    aim: aim.preview,
   }
 }
 
@@ -71,7 +71,7 @@ pub view Stage() {
     on.click={aim.press(event)}
     on.keydown={aim.press_key(event)}
   ></canvas>
-  if aim.beetle is some(beetle) { <LessonTag beetle={beetle}/> }
+  if aim.preview is some(beetle) { <LessonTag beetle={beetle}/> }
   if play.shown.stage() == :released and play.act == :rest {
     <hgroup class="ending">
       <h2>"{narration.name_of(play.shown)} goes home"</h2>

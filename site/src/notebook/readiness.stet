@@ -1,6 +1,7 @@
 // How much of a trial night the kit could manage now.
 import ../play
 import ../rules/ground { Depth }
+import ../rules/night { catches_for_release }
 import ../rules/wild
 
 pub view Readiness() {
@@ -15,7 +16,8 @@ pub view Readiness() {
       </div>
     }
     <p>
-      "How much of the sand is gold from {(F64(wild.nearest) / 100.0).to_fixed(1)} m out, where the wild beetles live."
+      "This is the gold from {(F64(wild.nearest) / 100.0).to_fixed(1)} m out, where wild beetles live. "
+      "A kit that catches {catches_for_release} of {wild.count} in a trial goes home."
     </p>
   </section>
 }

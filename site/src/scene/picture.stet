@@ -58,6 +58,10 @@ pub fn Picture.draw(self, pen: Pen, now: Frame, clock: F64) {
 // A failed hunt stays on the sand until the next move, so that the keeper can see what went wrong.
 fn draw_hunt(pen: Pen, now: Frame, clock: F64) {
   done = now.latest else return
+  if now.act == :react and now.is_catch() {
+    pit.draw_lesson(pen, done.beetle.bearing, now.progress)
+  }
+
   if now.act.shows_result and now.is_catch() { return }
   if now.listen is some(heard) {
     fan.draw(pen, heard, if now.act == :listen { eased(now.progress * 2.5) } else { 1.0 })

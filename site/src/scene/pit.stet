@@ -1,9 +1,10 @@
 // The practice pit: its markings, and the ground that's within the kit's reach.
 import browser
 import ../rules/ground { Depth, farthest, nearest, widest_bearing }
+import ../rules/inner_map { lesson_width }
 import ../rules/survey { Survey }
 import ./geometry { Point, at, lookout }
-import ./paint { Pen, fill, label, line, outline, oval, placed, shape, stroke }
+import ./paint { Pen, fill, label, line, outline, oval, placed, rgb, shape, stroke }
 
 // The pit is drawn a little larger than it is, so that a beetle at its edge is still inside.
 const margin = 5
@@ -47,7 +48,31 @@ pub fn draw_lookout(pen: Pen) {
 
 // The edge of the ground where the kit would find a beetle at this depth.
 pub fn edge_of_reach(seen: Survey, depth: Depth) -> List<Point> {
-  seen.rays.map(ray => lookout.out(F64(ray.bearing), F64(ray.reach(depth) + margin)))
+  corners = seen.rays.map(ray => lookout.out(F64(ray.bearing), F64(ray.reach(depth) + margin)))
+  softened(softened(corners))
+}
+
+// Cuts each corner off a line, and leaves its ends where they are.
+fn softened(points: [Point]) -> List<Point> {
+  var cut: List<Point> = [points[0]]
+  for index in 1..points.size {
+    for share in [0.25, 0.75] { cut.push(points[index - 1].toward(points[index], share)) }
+  }
+
+  cut + [points[points.size - 1]]
+}
+
+// A wave of gold runs out over the directions that a find has just corrected.
+pub fn draw_lesson(pen: Pen, bearing: Int, progress: F64) {
+  distance = F64(nearest) + F64(farthest - nearest) * progress
+  for degree in max(bearing - lesson_width, -widest_bearing)..min(
+    bearing + lesson_width,
+    widest_bearing,
+  ) {
+    strength = 1.0 - F64((degree - bearing).abs()) / F64(lesson_width)
+    streak = [distance - 30.0 * strength, distance].map(cm => lookout.out(F64(degree), cm))
+    line(pen, streak, rgb(0xffe2a0).css(opacity: strength * (1.0 - progress * progress)), 1.5)
+  }
 }
 
 pub fn draw_reach(pen: Pen, edge: [Point]) {
