@@ -45,7 +45,7 @@ pub view Guide() {
       <Icon name={icons.moon_star}/>
       <p>
         <b>"Hold a trial at any dusk."</b>
-        " The kit goes home if it catches {catches_for_release} of {Plan.trial.beetles} wild beetles unaided. Five nights is good keeping."
+        " The kit goes home if it catches {catches_for_release} of {Plan.trial.beetles} wild beetles unaided. Six nights is good keeping."
       </p>
     </li>
   </ul>

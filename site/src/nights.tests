@@ -52,7 +52,7 @@ test "ending a night early asks first, and the ears grow by dusk" {
   tab.click("End the night")
   wait(4s)
   expect tab.is_visible("Night 2 · Dusk")
-  expect news(tab) == "Itri's ears grew: the west by 5 mm, and the east by 9."
+  expect news(tab) == "Itri's ears grew: the west by 9 mm, and the east by 5."
   give_lesson(tab, 10.0, 100.0)
   tab.click("Practice tonight")
   expect tab.is_visible("Night 2 · Practice") and tally(tab) == [0, 0, 0, 6]

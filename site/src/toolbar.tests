@@ -17,7 +17,7 @@ test "the diary keeps catches, misses and hand-fed meals apart" {
   tab.click("Diary")
   wait(400ms)
   expect tab.texts(css("tbody tr")).filter(row => row != "")
-    == ["1 Practice 60 and 60 mm 3 2 1", "2 Practice 65 and 69 mm 0 1 0"]
+    == ["1 Practice 60 and 60 mm 3 2 1", "2 Practice 69 and 65 mm 0 1 0"]
   expect tab.bounding_box(css("table")).width < tab.bounding_box(css("dialog")).width
 }
 

@@ -15,6 +15,7 @@ pub type Belly = Int where 0 <= it <= full_belly
 
 pub type Game {
   pub readonly kit_number: Int,
+  leans_west: Bool = true,
   pub readonly map: InnerMap,
   pub readonly belly: Belly,
   pub readonly past: List<Night>,
@@ -28,9 +29,11 @@ pub type Move = begin(Plan) | bury(Beetle) | hunt_wild | hand_feed | sleep
 
 pub fn Game.new(kit_number: Int) -> Game {
   var rng = random.new(kit_number)
+  leans_west = rng.chance(0.5)
   Game {
     kit_number,
-    map: InnerMap.untaught(edit rng),
+    leans_west,
+    map: InnerMap.untaught(leans_west, edit rng),
     belly: waking_belly,
     past: [],
     tonight: Night { ears: rescued_ears, plan: :practice, turns: [] },
@@ -81,6 +84,17 @@ pub fn Game.play(edit self, move: Move) -> Hunt? {
     }
   }
 
+  // Every find does correct it, toward what the kit heard from its lookout.
+  claim if result is some(done) and is_find(result) {
+    surprise(@map, done) <= max(0, surprise(old @map, done) - 1)
+  }
+
+  // Both ears grow at every sleep, until they're an adult's.
+  claim if move == :sleep and old @allows(move) {
+    @tonight.ears.west >= min(old @tonight.ears.west + 5, 150)
+      and @tonight.ears.east >= min(old @tonight.ears.east + 5, 150)
+  }
+
   // The night's count goes up by one for a beetle that the kit dug up, and for nothing else.
   claim if move != :sleep {
     @tonight.catches() == old @tonight.catches() + (if is_find(result) { 1 } else { 0 })
@@ -110,6 +124,10 @@ spec fn is_find(played: Hunt?) -> Bool {
   played is some(done) and done.hole is some(hole) and hole.uncovers(done.beetle)
 }
 
+spec fn surprise(map: InnerMap, done: Hunt) -> Int {
+  (map.at(done.beetle.bearing).lag - done.listens[0].sound.lag).abs()
+}
+
 fn Game.hunt(edit self, beetle: Beetle) -> Hunt {
   require @tonight.beetles_left() > 0
 
@@ -129,7 +147,16 @@ fn Game.hunt(edit self, beetle: Beetle) -> Hunt {
 // The ears grow while the kit sleeps. Its map doesn't, and that's what throws old lessons off.
 fn Game.sleep(edit self) {
   var rng = @dice(:growth)
-  grown = @tonight.ears.grown(rng.between(5, 9), rng.between(5, 9))
+  (slower, faster) = (rng.between(5, 7), rng.between(7, 9))
+
+  // The ear on the side that the kit leans to grows faster, so growth doesn't undo that lean for
+  // it.
+  grown = if @leans_west {
+    @tonight.ears.grown(faster, slower)
+  } else {
+    @tonight.ears.grown(slower, faster)
+  }
+
   @past.push(@tonight)
   @tonight = Night { ears: grown, plan: none, turns: [] }
   @belly = waking_belly

@@ -43,11 +43,14 @@ test "a kit that never gets sure doesn't dig, even with a true map" {
 
 test "each move takes an untaught kit nearer to the beetle" (
   seed: u16,
+  leans_west: Bool,
   beetle: Beetle,
   luck: Luck,
 ) {
   var rng = random.new(seed)
-  listens = Kit { ears: rescued_ears, map: InnerMap.untaught(edit rng) }.hunt(beetle, luck).listens
+  listens = Kit { ears: rescued_ears, map: InnerMap.untaught(leans_west, edit rng) }.hunt(
+    beetle, luck,
+  ).listens
   expect listens.size == 3
   for i in 1..3 {
     expect listens[i].sound.range <= listens[i - 1].sound.range - 10

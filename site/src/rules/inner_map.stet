@@ -35,8 +35,8 @@ pub fn InnerMap.of(memory_for: fn(Int) -> Memory) -> InnerMap {
 
 // An orphan's map is twisted to one side, more in some places than in others. It also takes every
 // beetle for shallower than it is.
-pub fn InnerMap.untaught(edit rng: Rng) -> InnerMap {
-  side = if rng.chance(0.5) { 1.0 } else { -1.0 }
+pub fn InnerMap.untaught(leans_west: Bool, edit rng: Rng) -> InnerMap {
+  side = if leans_west { 1.0 } else { -1.0 }
   (aim_phase, depth_phase) = (rng.float() * 360.0, rng.float() * 360.0)
   InnerMap.of(direction => {
     twist = side * (17.0 + 7.0 * (F64(direction) * 2.8 + aim_phase).to_radians().sin())

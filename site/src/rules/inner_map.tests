@@ -29,8 +29,12 @@ test "a deep beetle teaches depth far better than a shallow one" {
   expect taught(map, Beetle { bearing: 0, distance: 80, depth: :deep }).at(0).crispness == 4440
 }
 
-test "an untaught map is wrong all over the pit" (seed: u16, bearing: ground.Bearing) {
+test "an untaught map is wrong all over the pit" (
+  seed: u16,
+  leans_west: Bool,
+  bearing: ground.Bearing,
+) {
   var rng = random.new(seed)
-  map = InnerMap.untaught(edit rng)
+  map = InnerMap.untaught(leans_west, edit rng)
   expect 9 <= (map.best_match(rescued_ears.lag_from(bearing)) - bearing).abs() <= 25
 }
