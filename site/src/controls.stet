@@ -39,6 +39,9 @@ pub view Controls() {
         :dusk => <PlanButtons/>
         :trial => {
           <TrialCount/>
+          if play.is_following {
+            <button on.click={play.take_the_lead()}>"Carry on here"</button>
+          }
           <FeedButton/>
         }
         :failed_trial => {

@@ -9,8 +9,11 @@ import ./rules/survey { Survey }
 const first_kit = 2
 
 // A move is saved as soon as it's made, so leaving in the middle of a hunt changes nothing.
-live saved = storage.slot("fennec", Game(first_kit), on.outside_change: drop_the_show())
+live saved = storage.slot("fennec", Game(first_kit), on.outside_change: follow_other_tab())
 var before_move: Game? = none
+
+// Only the tab that moved last runs a trial, or two would race each other through it.
+pub var is_following = false
 
 pub var act = Act.rest
 pub var progress = 0.0
@@ -29,12 +32,15 @@ pub fn allows(move: Move) -> Bool { @before_move is none and @saved.value.allows
 
 pub fn make(move: Move) {
   if not allows(move) { return }
+  take_the_lead()
   @before_move = @saved.value
   @latest_hunt = @saved.change(it => it.play(move))
   @listens_shown = 0
   if move == :sleep { @finished_hunts.clear() }
   perform(acts.of_move(move, @latest_hunt))
 }
+
+pub fn take_the_lead() { @is_following = false }
 
 pub fn toggle_hurry() { @is_hurried = not @is_hurried }
 
@@ -45,7 +51,7 @@ pub fn rescue_another() {
 
 // A trial goes on by itself, and waits only for a kit that has to be fed.
 task run_trial {
-  run while @act == :rest and allows(:hunt_wild)
+  run while @act == :rest and allows(:hunt_wild) and not @is_following
 
   await sleep(300ms)
   make(:hunt_wild)
@@ -89,6 +95,11 @@ fn play_sound_for(next: Act) {
     :eat => sound.chime([392.0, 392.0])
     else => {}
   }
+}
+
+fn follow_other_tab() {
+  @is_following = true
+  drop_the_show()
 }
 
 fn drop_the_show() {

@@ -1,5 +1,5 @@
 import json
-import test_tabs { css }
+import test_tabs { becomes_true, css, wait }
 import ./helpers { fast_forward, give_lesson, news, open_game, tally }
 import ./rules/game { Game }
 import ./rules/keepers { Keeper }
@@ -48,4 +48,17 @@ test "seven catches and a hand-fed meal don't make eight" {
   tab.click("Sleep until dusk")
   fast_forward(tab, 5s)
   expect tab.is_visible("Night 2 · Dusk")
+}
+
+test "a second tab follows a trial without hurrying it along" {
+  set_time_limit(120s)
+  tab = open_game(saved: Keeper.careful.game_at_dusk(2, 7))
+  other = open_game()
+  tab.click("Hold the trial")
+  wait(2s)
+  expect tally(tab) == [0, 0, 0, 10] and tally(other) == [1, 0, 0, 9]
+
+  tab.close()
+  other.click("Carry on here")
+  expect becomes_true(10s, () => tally(other) == [2, 0, 0, 8])
 }
