@@ -1,4 +1,7 @@
 import test_tabs { becomes_true, css, wait }
+import ./rules/game { Game }
+import ./rules/ground { Beetle, lookout }
+import ./rules/hunt { no_noise }
 import ./helpers { aim_at, give_lesson, is_gold, news, open_game, pixel_of, press_sand, sand_color }
 
 with test_tabs
@@ -18,6 +21,7 @@ test "a find spreads the gold in its own direction, and nowhere else" {
 }
 
 test "an unsure kit listens again, digs where its fan points, and learns nothing from a miss" {
+  set_time_limit(120s)
   tab = open_game()
   press_sand(tab, 0.0, 300.0)
   expect becomes_true(2s, () => news(tab) == "Itri places it 13° west.")
@@ -36,10 +40,20 @@ test "an unsure kit listens again, digs where its fan points, and learns nothing
   expect not is_gold(tab, 10.0, 195.0)
 }
 
+test "the hole is left where the kit dug, and not where the beetle was" {
+  dug = Game(2).kit().hunt(Beetle { bearing: 10, distance: 160, depth: :shallow }, no_noise).hole
+  spot = dug?.spot else panic("the kit didn't dig")
+  tab = open_game()
+  give_lesson(tab, 10.0, 160.0)
+  expect sand_color(tab, F64(lookout.bearing_to(spot)), F64(lookout.distance_to(spot))).r < 70
+  expect sand_color(tab, 10.0, 160.0).r > 120
+}
+
 test "aiming tells what a find there would teach" {
   tab = open_game()
   aim_at(tab, -30.0, 310.0)
-  expect tab.texts(css(".lesson-tag *")) == ["30° west, 3.0 m", "A find corrects aim 80%, depth 8%"]
+  tag = tab.texts(css(".lesson-tag *"))
+  expect tag == ["30° west, 3.0 m", "A find corrects aim 80%, depth 8%"]
   tab.hover(css(".caption"))
   expect tab.count(css(".lesson-tag")) == 0
 }

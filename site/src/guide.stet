@@ -10,21 +10,24 @@ pub view Guide() {
       <Icon name={icons.bug}/>
       <p>
         <b>"Bury a beetle."</b>
-        " You have {Plan.practice.beetles} a night. Choose a depth, and press the sand. Gold marks where a fed kit can find one, though near its edge that takes luck."
+        " You have {Plan.practice.beetles} a night. Choose a depth, and press the sand."
+        " Gold marks where a fed kit can find one, though near its edge that takes luck."
       </p>
     </li>
     <li>
       <Icon name={icons.ear}/>
       <p>
         <b>"Watch the fan."</b>
-        " The kit digs at its middle. If it's wider than ±{sure_spread / 10}°, the kit moves and listens again. A beetle rustles only {rustles} times."
+        " The kit digs at its middle. If it's wider than ±{sure_spread / 10}°, the kit moves"
+        " and listens again. A beetle rustles only {rustles} times."
       </p>
     </li>
     <li>
       <Icon name={icons.sparkles}/>
       <p>
         <b>"Only a find teaches."</b>
-        " It corrects the map for {lesson_width}° to each side. Far beetles teach aim, and deep ones teach depth. Easy ones teach little."
+        " It corrects the map for {lesson_width}° to each side."
+        " Far beetles teach aim, and deep ones teach depth. Easy ones teach little."
       </p>
     </li>
     <li>
@@ -45,7 +48,8 @@ pub view Guide() {
       <Icon name={icons.moon_star}/>
       <p>
         <b>"Hold a trial at any dusk."</b>
-        " The kit goes home if it catches {catches_for_release} of {Plan.trial.beetles} wild beetles unaided. Six nights is good keeping."
+        " The kit goes home if it catches {catches_for_release} of {Plan.trial.beetles}"
+        " wild beetles unaided. Six nights is good keeping."
       </p>
     </li>
   </ul>

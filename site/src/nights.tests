@@ -1,4 +1,4 @@
-import test_tabs { wait }
+import test_tabs { css, wait }
 import ./helpers { advice, give_lesson, is_gold, news, open_game, press_sand, tally }
 
 with test_tabs
@@ -53,6 +53,7 @@ test "ending a night early asks first, and the ears grow by dusk" {
   wait(4s)
   expect tab.is_visible("Night 2 · Dusk")
   expect news(tab) == "Itri's ears grew: the west by 9 mm, and the east by 5."
+  expect tab.texts(css(".hearing text")) == ["West", "69 mm", "East", "65 mm"]
   give_lesson(tab, 10.0, 100.0)
   tab.click("Practice tonight")
   expect tab.is_visible("Night 2 · Practice") and tally(tab) == [0, 0, 0, 6]

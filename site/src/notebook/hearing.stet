@@ -13,7 +13,11 @@ pub view Hearing() {
 
   <section class="hearing">
     <h2>"Two ears"</h2>
-    <svg viewBox="0 0 260 80" aria-hidden="true">
+    <svg
+      viewBox="0 0 260 80"
+      role="img"
+      aria-label="The west ear is {ears.west} mm long, and the east {ears.east}."
+    >
       <Trace
         name="West"
         length={ears.west}
@@ -33,7 +37,8 @@ pub view Hearing() {
       <Reading heard={heard}/>
     } else {
       <p class="reading">
-        "A rustle reaches the nearer ear first, which gives its bearing. It's louder in the lower ear, which gives its depth."
+        "A rustle reaches the nearer ear first, which gives its bearing. "
+        "It's louder in the lower ear, which gives its depth."
       </p>
     }
   </section>

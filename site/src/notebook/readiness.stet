@@ -16,8 +16,8 @@ pub view Readiness() {
       </div>
     }
     <p>
-      "This is the gold from {(F64(wild.nearest) / 100.0).to_fixed(1)} m out, where wild beetles live. "
-      "A kit that catches {catches_for_release} of {wild.count} in a trial goes home."
+      "This is the gold from {(F64(wild.nearest) / 100.0).to_fixed(1)} m out, where wild "
+      "beetles live. A kit that catches {catches_for_release} of {wild.count} in a trial goes home."
     </p>
   </section>
 }
