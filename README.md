@@ -24,9 +24,9 @@ These are proved, for every call that returns:
 
 These are only tested:
 
-- The sums that those rules rest on: what each ear hears, the guess at depth, the width of the fan, turning a bearing into a place, and whether a hole uncovers a beetle.
+- The sums that those rules rest on: what each ear hears, the guess at depth, the width of the fan, where the kit steps, turning a bearing into a place, and whether a hole uncovers a beetle.
 - How much a lesson teaches about neighboring directions and about depth, and that growth throws a true map only slightly off.
-- That a trial has beetles on every side and at every depth.
+- That a trial has beetles on every side and at every depth, and that you can't bury any during one.
 - That the game can be won. A simulated keeper who works at the gold's edge releases each of eight kits within a week, and five lazier keepers do worse.
 - The page: its figures, the gold, the fan and the holes, the pointer, touch and keys, saving, and two tabs at once.
 

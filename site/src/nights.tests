@@ -17,7 +17,7 @@ test "a starving kit has to be hand-fed, which costs one beetle and teaches noth
   set_time_limit(120s)
   tab = open_game()
   give_lesson(tab, -50.0, 280.0)
-  expect tab.is_visible("Hungry")
+  expect tab.is_visible("Hungry") and tab.count(css(".belly .filled")) == 1
   tab.click("Deep")
   give_lesson(tab, 50.0, 280.0)
   expect news(tab) == "The beetle went still before Itri was sure enough to dig."
