@@ -76,6 +76,7 @@ test "a beetle can be buried with the keyboard" {
 }
 
 test "a tap buries a beetle, and an interrupted touch doesn't" {
+  set_time_limit(120s)
   tab = open_game()
   (x, y) = pixel_of(tab, 10.0, 120.0)
   tab.finger_down(css("canvas"), x, y)

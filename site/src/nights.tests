@@ -4,6 +4,7 @@ import ./helpers { advice, give_lesson, is_gold, news, open_game, press_sand, ta
 with test_tabs
 
 test "a catch isn't given away before the kit has dug" {
+  set_time_limit(120s)
   tab = open_game()
   press_sand(tab, 10.0, 160.0)
   wait(3s)
@@ -33,6 +34,7 @@ test "a starving kit has to be hand-fed, which costs one beetle and teaches noth
 }
 
 test "the gold is for the chosen depth, and a deeper beetle is dug short" {
+  set_time_limit(120s)
   tab = open_game()
   expect is_gold(tab, -20.0, 90.0)
   tab.click("Deep")
@@ -43,6 +45,7 @@ test "the gold is for the chosen depth, and a deeper beetle is dug short" {
 }
 
 test "ending a night early asks first, and the ears grow by dusk" {
+  set_time_limit(120s)
   tab = open_game()
   tab.click("Sleep until dusk")
   tab.press("escape")

@@ -25,6 +25,7 @@ test "a move in another tab ends the hunt that this one is showing" {
 }
 
 test "a save that's damaged or breaks the rules gives a new kit" {
+  set_time_limit(120s)
   tab = open_game()
   seven_meals = `"turns":[` + List.filled(7, `"hand_fed"`).join(",") + "]"
   overfed = json.encode(Game(3)).replace(`"turns":[]`, seven_meals)

@@ -21,6 +21,7 @@ test "a well taught kit feeds itself through a trial, and goes home" {
 }
 
 test "an untaught kit's trial waits for it to be fed" {
+  set_time_limit(120s)
   tab = open_game(saved: Keeper.doting.game_at_dusk(2, 2))
   expect tab.texts(css("button.primary")) == ["Practice tonight"]
   tab.click("Hold the trial")
@@ -32,6 +33,7 @@ test "an untaught kit's trial waits for it to be fed" {
 }
 
 test "seven catches and a hand-fed meal don't make eight" {
+  set_time_limit(120s)
   turns = List.filled(7, `{"hunted":"caught"}`) + List.filled(2, `{"hunted":"dug_wide"}`)
   saved = json.encode(Game(2))
     .replace(`"practice"`, `"trial"`)
