@@ -3,7 +3,7 @@ import json { Json }
 import random { Rng }
 import ./ears { rescued_ears }
 import ./ground { Beetle }
-import ./hunt { Hunt, Kit, draw_luck }
+import ./hunt { Hunt, Kit, Luck, draw_luck }
 import ./inner_map { Direction, InnerMap }
 import ./night { Night, Plan, Stage }
 import ./wild
@@ -45,6 +45,8 @@ pub fn Game.night_number(self) -> Int { @past.size + 1 }
 pub fn Game.stage(self) -> Stage { @tonight.stage() }
 
 pub fn Game.kit(self) -> Kit {
+  claim result.ears == @tonight.ears and result.map == @map
+
   Kit { ears: @tonight.ears, map: @map, is_hungry: @belly <= 1 }
 }
 
@@ -75,6 +77,13 @@ pub proof fn ends_only_by_release(game: Game, move: Move) {
 pub fn Game.play(edit self, move: Move) -> Hunt? {
   claim if not old @allows(move) { identical(self, old self) }
   claim (result is not none) == (old @allows(move) and move is :bury(_) | :hunt_wild)
+
+  // The hunt is the kit's own, for the beetle that was buried or else the next wild one. So all
+  // that `Kit.hunt` claims is true of it, on any night.
+  claim if result is some(done) {
+    done == old @kit().hunt(done.beetle, @next_luck())
+      and done.beetle == (if move is :bury(buried) { buried } else { old @next_wild_beetle() })
+  }
 
   // Only finding a beetle corrects the map, and only around that beetle's direction.
   claim if not is_find(result) { identical(@map, old @map) }
@@ -131,8 +140,7 @@ spec fn surprise(map: InnerMap, done: Hunt) -> Int {
 fn Game.hunt(edit self, beetle: Beetle) -> Hunt {
   require @tonight.beetles_left() > 0
 
-  var rng = @dice(:listening(@tonight.turns.size))
-  done = @kit().hunt(beetle, draw_luck(edit rng))
+  done = @kit().hunt(beetle, @next_luck())
   @tonight.turns.push(:hunted(done.outcome()))
   if done.outcome() == :caught {
     @map.learn(beetle, done.listens[0].sound)
@@ -165,6 +173,11 @@ fn Game.sleep(edit self) {
 fn Game.next_wild_beetle(self) -> Beetle {
   var rng = @dice(:wild_beetles)
   wild.beetles(edit rng)[@tonight.turns.size]
+}
+
+fn Game.next_luck(self) -> Luck {
+  var rng = @dice(:listening(@tonight.turns.size))
+  draw_luck(edit rng)
 }
 
 type Chance = growth | wild_beetles | listening(turn: Int)

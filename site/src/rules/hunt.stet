@@ -37,6 +37,8 @@ pub fn Listen.is_sure(self) -> Bool { @guess.spread <= sure_spread }
 
 // The hole that this listen calls for.
 pub fn Listen.estimate(self) -> Hole {
+  claim result.spot == @from.toward(@guess.bearing, @sound.range) and result.depth == @guess.depth
+
   Hole { spot: @from.toward(@guess.bearing, @sound.range), depth: @guess.depth }
 }
 
@@ -60,19 +62,34 @@ pub fn draw_luck(edit rng: Rng) -> Luck {
 
 pub data Hunt { beetle: Beetle, listens: List<Listen>, hole: Hole? } where listens.size >= 1
 
-pub fn Hunt.last_listen(self) -> Listen { @listens[@listens.size - 1] }
+pub fn Hunt.last_listen(self) -> Listen {
+  claim @listens.last() == result
+
+  @listens[@listens.size - 1]
+}
 
 pub fn Kit.hunt(self, beetle: Beetle, luck: Luck) -> Hunt {
   claim result.beetle == beetle and result.listens[0].from == lookout
 
   // It digs exactly when it's sure enough, and then at its best estimate.
-  claim (result.hole is not none) == (result.last_listen().guess.spread <= sure_spread)
+  claim (result.hole is not none) == (result.last_listen().guess.spread <= 100)
   claim if result.hole is some(hole) { hole == result.last_listen().estimate() }
   claim every heard in result.listens { heard.guess.bearing == @map.best_match(heard.sound.lag) }
 
+  // Each sound is what its own ears hear from where it stands, as hungry as it is.
+  claim every i, heard in result.listens {
+    heard.sound == @ears.hear(beetle, heard.from, @is_hungry, luck[i])
+  }
+
+  // The fan is its doubt about that bearing plus the sound's blur, and narrows with each rustle.
+  claim every i, heard in result.listens {
+    heard.guess.spread
+      == (@map.at(heard.guess.bearing).doubt + heard.sound.blur) * [100, 70, 50][i] / 100
+  }
+
   // It moves to listen again only when it's too unsure, and gives up only when the rustling stops.
   claim every i in 1..result.listens.size { follows(result.listens[i - 1], result.listens[i]) }
-  claim if result.hole is none { result.listens.size == rustles }
+  claim if result.hole is none { result.listens.size == 3 } else { result.listens.size <= 3 }
 
   var listens = List<Listen>(), from = lookout
   for rustle in 0..rustles {
@@ -87,7 +104,7 @@ pub fn Kit.hunt(self, beetle: Beetle, luck: Luck) -> Hunt {
 }
 
 spec fn follows(earlier: Listen, later: Listen) -> Bool {
-  earlier.guess.spread > sure_spread and later.from == earlier.next_spot()
+  earlier.guess.spread > 100 and later.from == earlier.next_spot()
 }
 
 pub type Outcome = caught | dug_wide | dug_shallow | too_unsure
