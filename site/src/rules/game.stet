@@ -5,7 +5,7 @@ import ./ears { rescued_ears }
 import ./ground { Beetle }
 import ./hunt { Hunt, Kit, Luck, draw_luck }
 import ./inner_map { Direction, InnerMap }
-import ./night { Night, Plan, Stage }
+import ./night { Night, Plan, Stage, Turn }
 import ./wild
 
 pub const full_belly = 3
@@ -22,8 +22,20 @@ pub type Game {
   pub readonly tonight: Night,
 }
   claim @tonight.beetles_left() >= 0
+  claim every pub method { keeps_the_record(old self, self) }
 
 pub Game is Json
+
+// Nothing that's written down is ever lost or changed. So a catch can't be moved from a practice to
+// a trial, and a bad trial can't be turned into a practice.
+spec fn keeps_the_record(before: Game, after: Game) -> Bool {
+  if after.past != before.past {
+    return after.past == before.past + [before.tonight] and after.tonight.turns.is_empty()
+  }
+
+  (before.tonight.plan is none or after.tonight.plan == before.tonight.plan)
+    and every i, turn in before.tonight.turns { after.tonight.turns.get(i) == turn }
+}
 
 pub type Move = begin(Plan) | bury(Beetle) | hunt_wild | hand_feed | sleep
 
@@ -42,7 +54,12 @@ pub fn Game.new(kit_number: Int) -> Game {
 
 pub fn Game.night_number(self) -> Int { @past.size + 1 }
 
-pub fn Game.stage(self) -> Stage { @tonight.stage() }
+pub fn Game.stage(self) -> Stage {
+  spec is_whole_trial = @tonight.plan == some(:trial) and @tonight.turns.size == 10
+  claim (result == :released) == (is_whole_trial and @tonight.catches() >= 8)
+
+  @tonight.stage()
+}
 
 pub fn Game.kit(self) -> Kit {
   claim result.ears == @tonight.ears and result.map == @map
@@ -51,6 +68,8 @@ pub fn Game.kit(self) -> Kit {
 }
 
 pub fn Game.allows(self, move: Move) -> Bool {
+  claim result == is_allowed(move, @tonight.plan, @tonight.turns.size, @tonight.catches(), @belly)
+
   has_beetle = @tonight.beetles_left() > 0
   match move {
     :begin(_) => @stage() == :dusk
@@ -59,6 +78,19 @@ pub fn Game.allows(self, move: Move) -> Bool {
     :hand_feed => has_beetle and @belly < full_belly
     :sleep => @stage() is :practice | :failed_trial
   }
+}
+
+// These are all the moves that a keeper may make. Only the claim above uses this table, so that it
+// checks `Game.allows`.
+table is_allowed(move: Move, plan: Plan?, turns: Int, catches: Int, belly: Int) -> Bool {
+  :begin(_)  | none            | _     | _     | _     => true
+  :bury(_)   | some(:practice) | 0..=5 | _     | 1..=3 => true
+  :hand_feed | some(:practice) | 0..=5 | _     | 0..=2 => true
+  :sleep     | some(:practice) | _     | _     | _     => true
+  :hunt_wild | some(:trial)    | 0..=9 | _     | 1..=3 => true
+  :hand_feed | some(:trial)    | 0..=9 | _     | 0..=2 => true
+  :sleep     | some(:trial)    | 10    | 0..=7 | _     => true
+  _          | _               | _     | _     | _     => false
 }
 
 // Until the kit has gone home there's always a move to make, and after that there's none.
@@ -111,6 +143,26 @@ pub fn Game.play(edit self, move: Move) -> Hunt? {
 
   claim if move == :sleep and old @allows(move) { @tonight.turns.is_empty() }
 
+  // Each hunt and each hand-fed meal is written down as what it was, and uses up one beetle.
+  claim if old @allows(move) {
+    match move {
+      :begin(plan) => self == Game { ..old self, tonight: Night { ..old @tonight, plan } }
+      :sleep => @past == old @past + [old @tonight] and @tonight.plan is none
+      :hand_feed => takes_turn(old self, self, :hand_fed)
+      :bury(_) | :hunt_wild =>
+        result is some(done) and takes_turn(old self, self, :hunted(done.outcome()))
+    }
+  }
+
+  // A beetle that the keeper buried never counts toward release, and nor does anything but a wild
+  // one.
+  claim if trial_catches(self) > trial_catches(old self) { move == :hunt_wild and is_find(result) }
+
+  // No move gets the keeper out of a trial before its tenth beetle.
+  claim if old @tonight.plan == some(:trial) and old @tonight.turns.size < 10 {
+    @tonight.plan == some(:trial) and @past == old @past
+  }
+
   // No kindness can send home a kit that hasn't fed itself.
   claim if move == :hand_feed and old @tonight.catches() < 8 { @stage() != :released }
 
@@ -131,6 +183,16 @@ pub fn Game.play(edit self, move: Move) -> Hunt? {
 
 spec fn is_find(played: Hunt?) -> Bool {
   played is some(done) and done.hole is some(hole) and hole.uncovers(done.beetle)
+}
+
+spec fn takes_turn(before: Game, after: Game, turn: Turn) -> Bool {
+  after.tonight.turns == before.tonight.turns + [turn]
+    and after.tonight.ears == before.tonight.ears
+    and after.past == before.past
+}
+
+spec fn trial_catches(game: Game) -> Int {
+  if game.tonight.plan == some(:trial) { game.tonight.catches() } else { 0 }
 }
 
 spec fn surprise(map: InnerMap, done: Hunt) -> Int {

@@ -33,6 +33,17 @@ test "a trial has to be seen through, with no beetles buried for the kit" {
   expect game.stage() == :trial and not game.allows(:sleep) and not game.allows(:bury(near))
 }
 
+test "a night's plan can't be changed at any turn, so practice catches never enter a trial" {
+  (plan, other) = (each(Plan.practice, :trial), each(Plan.practice, :trial))
+  for used in 0..=plan.beetles {
+    turns = List.filled(used, Turn.hunted(:caught))
+    var game = Game { ..Game(1), tonight: Night { ears: rescued_ears, plan, turns } }
+    expect not game.allows(:begin(other))
+    _ = game.play(:begin(other))
+    expect game.tonight.plan == plan
+  }
+}
+
 test "two misses leave the kit too hungry to hunt until it's hand-fed" {
   var game = Game(1)
   _ = game.play(:bury(far))
