@@ -60,3 +60,15 @@ pub fn Ears.hear(self, beetle: Beetle, from: Spot, is_hungry: Bool, noise: Noise
     blur,
   }
 }
+
+// Hunger makes every rustle less distinct, and never brings its lag nearer to the truth.
+pub proof fn hunger_dulls_hearing(ears: Ears, beetle: Beetle, from: Spot, noise: Noise) {
+  spec hungry = ears.hear(beetle, from, true, noise)
+  spec fed = ears.hear(beetle, from, false, noise)
+  spec true_lag = ears.lag_from(from.bearing_to(beetle.spot()))
+  claim hungry.blur > fed.blur
+  claim (hungry.lag - true_lag).abs() >= (fed.lag - true_lag).abs()
+
+  prove hungry.blur * noise.lag == fed.blur * noise.lag + hunger_blur * noise.lag
+  prove if noise.lag >= 0 { fed.blur * noise.lag >= 0 } else { fed.blur * noise.lag <= 0 }
+}

@@ -40,6 +40,9 @@ spec fn keeps_the_record(before: Game, after: Game) -> Bool {
 pub type Move = begin(Plan) | bury(Beetle) | hunt_wild | hand_feed | sleep
 
 pub fn Game.new(kit_number: Int) -> Game {
+  claim result.kit_number == kit_number and result.belly == 2
+  claim result.past.is_empty() and result.tonight.turns.is_empty()
+
   var rng = random.new(kit_number)
   leans_west = rng.chance(0.5)
   Game {
@@ -63,6 +66,7 @@ pub fn Game.stage(self) -> Stage {
 
 pub fn Game.kit(self) -> Kit {
   claim result.ears == @tonight.ears and result.map == @map
+  claim result.is_hungry == (@belly is 0 | 1)
 
   Kit { ears: @tonight.ears, map: @map, is_hungry: @belly <= 1 }
 }
@@ -161,6 +165,16 @@ pub fn Game.play(edit self, move: Move) -> Hunt? {
   // No move gets the keeper out of a trial before its tenth beetle.
   claim if old @tonight.plan == some(:trial) and old @tonight.turns.size < 10 {
     @tonight.plan == some(:trial) and @past == old @past
+  }
+
+  // The belly is counted in thirds. A catch adds one, and any other hunt costs one.
+  claim if old @allows(move) {
+    @belly == match move {
+      :begin(_) => old @belly
+      :sleep => 2
+      :hand_feed => 3
+      :bury(_) | :hunt_wild => if is_find(result) { min(old @belly + 1, 3) } else { old @belly - 1 }
+    }
   }
 
   // No kindness can send home a kit that hasn't fed itself.

@@ -59,6 +59,22 @@ test "two misses leave the kit too hungry to hunt until it's hand-fed" {
   expect (game.tonight.catches(), game.tonight.misses(), game.tonight.hand_fed()) == (1, 2, 1)
 }
 
+test "a catch adds a third of a bellyful, a miss costs one, and sleep leaves two" {
+  var game = Game(1), bellies = List<Int>()
+  for move in [Move.bury(far), :bury(near), :bury(near), :bury(near), :sleep] {
+    _ = game.play(move)
+    bellies.push(game.belly)
+  }
+
+  expect bellies == [1, 2, 3, 3, 2]
+}
+
+test "the kit hears worse on the last third of a bellyful" {
+  (belly, blur) = each((3, 18), (2, 18), (1, 33))
+  var game = Game { ..Game(1), belly }
+  expect game.play(:bury(near))?.listens[0].sound.blur == blur
+}
+
 test "a day's growth throws a true map off, but only slightly" (kit_number: u16) {
   var game = Game { ..Game(kit_number), map: map_with() }
   _ = game.play(:sleep)

@@ -37,7 +37,7 @@ pub fn Spot.bearing_to(self, other: Spot) -> Int {
 }
 
 pub fn Spot.distance_to(self, other: Spot) -> Int {
-  rounded(F64(other.east - @east).hypot(F64(other.south - @south)))
+  F64(other.east - @east).hypot(F64(other.south - @south)).round().to_int_clamped(0, 100_000)
 }
 
 fn rounded(number: F64) -> Int { number.round().to_int_clamped(-100_000, 100_000) }
