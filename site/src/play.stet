@@ -45,7 +45,7 @@ pub fn take_the_lead() { @is_following = false }
 pub fn toggle_hurry() { @is_hurried = not @is_hurried }
 
 pub fn rescue_another() {
-  @saved.set(Game(@saved.value.kit_number + 1))
+  @saved.set(Game(@saved.value.kit_number +% 1))
   drop_the_show()
 }
 

@@ -36,6 +36,28 @@ test "a save that's damaged or breaks the rules gives a new kit" {
   }
 }
 
+test "a save whose map has impossible numbers gives a new kit, and not a broken page" {
+  set_time_limit(120s)
+  tab = open_game()
+  for (sound, damaged) in [
+    (`"doubt":140`, `"doubt":9223372036854775807`),
+    (`"doubt":140`, `"doubt":-1`),
+    (`"crispness":`, `"crispness":-`),
+    (`"lag":-`, `"lag":-900000000000000`),
+  ] {
+    tab.store(:local, "fennec", json.encode(Game(3)).replace(sound, damaged))
+    tab.reload()
+    expect news(tab).starts_with("Itri is an orphan")
+  }
+}
+
+test "there's another kit after the one with the largest number" {
+  tab = open_game(saved: Game(Int.max_value()))
+  expect news(tab).starts_with("Sahel is an orphan")
+  for label in ["Diary", "Start over", "Take a new kit"] { tab.click(label) }
+  expect news(tab).starts_with("Tafat is an orphan")
+}
+
 test "the game goes on when it can't be saved" {
   tab = open_game()
   tab.set_storage_full(true)

@@ -26,6 +26,11 @@ pub data Sound {
   blur: Int,
 }
 
+// These loose limits are enough to show that no lesson's sums overflow.
+pub spec fn Sound.could_be_of(self, beetle: Beetle) -> Bool {
+  @lag.abs() <= 4_000_000 and @gap * beetle.depth.cm <= 100_000
+}
+
 pub type Gap = Int where it >= 1
 
 // The luck of one listen, as percentages of the most that its blur can mislead.
@@ -50,6 +55,8 @@ pub fn Ears.crispness(self) -> Int { @span() * 12 }
 fn Ears.span(self) -> Int { 280 + @west + @east }
 
 pub fn Ears.hear(self, beetle: Beetle, from: Spot, is_hungry: Bool, noise: Noise) -> Sound {
+  claim result.could_be_of(beetle)
+
   range = from.distance_to(beetle.spot())
   blur = range / 12 + beetle.depth.cm * 2 + (if is_hungry { hunger_blur } else { 0 })
   gap = @crispness() / beetle.depth.cm
@@ -63,6 +70,8 @@ pub fn Ears.hear(self, beetle: Beetle, from: Spot, is_hungry: Bool, noise: Noise
 
 // Hunger makes every rustle less distinct, and never brings its lag nearer to the truth.
 pub proof fn hunger_dulls_hearing(ears: Ears, beetle: Beetle, from: Spot, noise: Noise) {
+  require from.is_within(1_000_000)
+
   spec hungry = ears.hear(beetle, from, true, noise)
   spec fed = ears.hear(beetle, from, false, noise)
   spec true_lag = ears.lag_from(from.bearing_to(beetle.spot()))

@@ -111,6 +111,7 @@ pub proof fn ends_only_by_release(game: Game, move: Move) {
 
 // Makes a move if it's allowed, and returns the hunt that it led to, if any.
 pub fn Game.play(edit self, move: Move) -> Hunt? {
+  claim never panics
   claim if not old @allows(move) { identical(self, old self) }
   claim (result is not none) == (old @allows(move) and move is :bury(_) | :hunt_wild)
 
@@ -216,6 +217,18 @@ spec fn surprise(map: InnerMap, done: Hunt) -> Int {
 fn Game.hunt(edit self, beetle: Beetle) -> Hunt {
   require @tonight.beetles_left() > 0
 
+  claim result == old @kit().hunt(beetle, @next_luck())
+  claim takes_turn(old self, self, :hunted(result.outcome()))
+  claim every direction: Direction {
+    (direction - beetle.bearing).abs() < 35 or @map.at(direction) == old @map.at(direction)
+  }
+
+  claim if is_find(result) {
+    surprise(@map, result) <= max(0, surprise(old @map, result) - 1)
+  } else {
+    identical(@map, old @map)
+  }
+
   done = @kit().hunt(beetle, @next_luck())
   @tonight.turns.push(:hunted(done.outcome()))
   if done.outcome() == :caught {
@@ -247,6 +260,8 @@ fn Game.sleep(edit self) {
 }
 
 fn Game.next_wild_beetle(self) -> Beetle {
+  require @tonight.turns.size < wild.count
+
   var rng = @dice(:wild_beetles)
   wild.beetles(edit rng)[@tonight.turns.size]
 }
@@ -256,7 +271,7 @@ fn Game.next_luck(self) -> Luck {
   draw_luck(edit rng)
 }
 
-type Chance = growth | wild_beetles | listening(turn: Int)
+type Chance = growth | wild_beetles | listening(turn: Size)
 
 // All luck is fixed by the kit and the night, so a reload can't change how anything turns out.
 fn Game.dice(self, chance: Chance) -> Rng {

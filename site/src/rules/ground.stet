@@ -40,6 +40,10 @@ pub fn Spot.distance_to(self, other: Spot) -> Int {
   F64(other.east - @east).hypot(F64(other.south - @south)).round().to_int_clamped(0, 100_000)
 }
 
+pub fn Spot.is_within(self, limit: Size) -> Bool {
+  -limit <= @east <= limit and -limit <= @south <= limit
+}
+
 fn rounded(number: F64) -> Int { number.round().to_int_clamped(-100_000, 100_000) }
 
 pub data Beetle { bearing: Bearing, distance: Distance, depth: Depth }
@@ -55,7 +59,12 @@ pub fn beetle_nearest(bearing: Int, distance: Int, depth: Depth) -> Beetle {
 
 pub fn Beetle.spot(self) -> Spot { lookout.toward(@bearing, @distance) }
 
+// No hole is anywhere near this far off or this deep, but the limit shows that measuring one can't
+// overflow.
+const hole_limit = 300_000
+
 pub data Hole { spot: Spot, depth: Int }
+  where spot.is_within(hole_limit) and 0 <= depth <= hole_limit
 
 pub fn Hole.is_over(self, beetle: Beetle) -> Bool {
   target = beetle.spot()

@@ -3,7 +3,7 @@ import json { Json }
 import random { Rng }
 import ./ears { Ears, Noise, Sound }
 import ./ground { Beetle, Hole, Spot, lookout }
-import ./inner_map { Direction, InnerMap }
+import ./inner_map { Direction, InnerMap, Memory }
 
 // A beetle rustles this many times, and then lies still.
 pub const rustles = 3
@@ -69,12 +69,14 @@ pub fn Hunt.last_listen(self) -> Listen {
 }
 
 pub fn Kit.hunt(self, beetle: Beetle, luck: Luck) -> Hunt {
+  claim never panics
   claim result.beetle == beetle and result.listens[0].from == lookout
 
   // It digs exactly when it's sure enough, and then at its best estimate.
   claim (result.hole is not none) == (result.last_listen().guess.spread <= 100)
   claim if result.hole is some(hole) { hole == result.last_listen().estimate() }
   claim every heard in result.listens { heard.guess.bearing == @map.best_match(heard.sound.lag) }
+  claim every heard in result.listens { has_nearest_depth(heard, @map.at(heard.guess.bearing)) }
 
   // Each sound is what its own ears hear from where it stands, as hungry as it is.
   claim every i, heard in result.listens {
@@ -93,6 +95,8 @@ pub fn Kit.hunt(self, beetle: Beetle, luck: Luck) -> Hunt {
 
   var listens = List<Listen>(), from = lookout
   for rustle in 0..rustles {
+    invariant from.is_within(rustle * 100_000)
+
     sound = @ears.hear(beetle, from, @is_hungry, luck[rustle])
     listen = Listen { from, sound, guess: guess(@map, sound, rustle) }
     listens.push(listen)
@@ -101,6 +105,11 @@ pub fn Kit.hunt(self, beetle: Beetle, luck: Luck) -> Hunt {
   }
 
   Hunt { beetle, listens, hole: none }
+}
+
+// No other whole number of centimeters would fit the gap in loudness better.
+spec fn has_nearest_depth(heard: Listen, memory: Memory) -> Bool {
+  2 * (heard.guess.depth * heard.sound.gap - memory.crispness).abs() <= heard.sound.gap
 }
 
 spec fn follows(earlier: Listen, later: Listen) -> Bool {

@@ -22,14 +22,23 @@ pub data Memory {
 
 Memory is Json
 
+// Play stays far inside these limits. They refuse a damaged save, whose numbers would overflow.
+fn Memory.is_possible(self) -> Bool {
+  -10_000_000 <= @lag <= 10_000_000 and 0 <= @crispness <= 100_000 and 0 <= @doubt <= 1800
+}
+
 pub type InnerMap { memories: Memories }
+  claim every memory in @memories { memory.is_possible() }
+
 pub InnerMap is Json
 
 type Memories = List<Memory> where it.size == 2 * edge + 1
 
 const untaught_doubt = 140
 
-pub fn InnerMap.of(memory_for: fn(Int) -> Memory) -> InnerMap {
+pub type PossibleMemory = Memory where it.is_possible()
+
+pub fn InnerMap.of(memory_for: fn(Int) -> PossibleMemory) -> InnerMap {
   InnerMap { memories: List.filled_by(2 * edge + 1, index => memory_for(index - edge)) }
 }
 
@@ -77,6 +86,8 @@ pub table depth_lesson(depth: Depth) -> Int {
 
 // Corrects the map around a beetle that was found, given how it sounded from the lookout.
 pub fn InnerMap.learn(edit self, beetle: Beetle, sound: Sound) {
+  proved require sound.could_be_of(beetle)
+
   claim every direction: Direction {
     if (direction - beetle.bearing).abs() >= lesson_width { @at(direction) == old @at(direction) }
   }
@@ -88,6 +99,10 @@ pub fn InnerMap.learn(edit self, beetle: Beetle, sound: Sound) {
   lag_across_map = @at(edge).lag - @at(-edge).lag
   @memories = List.filled_by(2 * edge + 1, index => {
     offset = index - edge - beetle.bearing
+    prove if offset.abs() < lesson_width {
+      (offset * lag_across_map).abs() <= lesson_width * 20_000_000
+    }
+
     shown = Memory {
       lag: sound.lag + offset * lag_across_map / (2 * edge),
       crispness: sound.gap * beetle.depth.cm,
@@ -99,6 +114,8 @@ pub fn InnerMap.learn(edit self, beetle: Beetle, sound: Sound) {
 }
 
 fn Memory.corrected(self, shown: Memory, beetle: Beetle, offset: Int) -> Memory {
+  claim if @is_possible() and shown.is_possible() { result.is_possible() }
+
   if offset.abs() >= lesson_width { return self }
   nearness = 100 - 100 * offset * offset / (lesson_width * lesson_width)
   aim = aim_lesson(beetle.distance) * nearness / 100
@@ -110,5 +127,9 @@ fn Memory.corrected(self, shown: Memory, beetle: Beetle, offset: Int) -> Memory 
 }
 
 fn moved(from: Int, toward: Int, percent: Int) -> Int {
+  require 0 <= percent <= 100
+
+  claim min(from, toward) <= result <= max(from, toward)
+
   toward + (from - toward) * (100 - percent) / 100
 }

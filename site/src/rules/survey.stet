@@ -26,6 +26,8 @@ pub fn Ray.error(self) -> Int { (@believed - @bearing).abs() }
 pub data Survey { rays: List<Ray> }
 
 pub fn Survey.new(of_game: Game) -> Survey {
+  claim never panics
+
   Survey.of_kit(Kit { ..of_game.kit(), is_hungry: false })
 }
 
@@ -43,6 +45,8 @@ fn Survey.of_kit(kit: Kit) -> Survey {
 }
 
 fn reach(kit: Kit, bearing: Bearing, depth: Depth) -> Int {
+  claim never panics
+
   for distance in nearest..=farthest by distance_step {
     outcome = kit.hunt(Beetle { bearing, distance, depth }, no_noise).outcome()
     if outcome != :caught { return distance - distance_step }

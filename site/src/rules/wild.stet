@@ -13,6 +13,9 @@ const depths: List<Depth> = [
 
 // Each tenth of the pit's width has one beetle, so a kit can't pass by knowing just one side.
 pub fn beetles(edit rng: Rng) -> List<Beetle> {
+  claim result.size == 10
+  claim every beetle in result { beetle.distance >= 160 }
+
   share = 2 * widest_bearing / count
   var found = List<Beetle>()
   for index, depth in rng.sample(depths, count) {
