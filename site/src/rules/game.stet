@@ -4,7 +4,7 @@ import random { Rng }
 import ./ears { rescued_ears }
 import ./ground { Beetle }
 import ./hunt { Hunt, Kit, Luck, draw_luck }
-import ./inner_map { Direction, InnerMap }
+import ./inner_map { Direction, InnerMap, is_lesson }
 import ./night { Night, Plan, Stage, Turn }
 import ./wild
 
@@ -133,6 +133,7 @@ pub fn Game.play(edit self, move: Move) -> Hunt? {
   // Every find does correct it, toward what the kit heard from its lookout.
   claim if result is some(done) and is_find(result) {
     surprise(@map, done) <= max(0, surprise(old @map, done) - 1)
+      and is_lesson(old @map, @map, done.beetle, done.listens[0].sound)
   }
 
   // Both ears grow at every sleep, until they're an adult's.
@@ -225,6 +226,7 @@ fn Game.hunt(edit self, beetle: Beetle) -> Hunt {
 
   claim if is_find(result) {
     surprise(@map, result) <= max(0, surprise(old @map, result) - 1)
+      and is_lesson(old @map, @map, beetle, result.listens[0].sound)
   } else {
     identical(@map, old @map)
   }

@@ -75,6 +75,16 @@ test "the kit hears worse on the last third of a bellyful" {
   expect game.play(:bury(near))?.listens[0].sound.blur == blur
 }
 
+test "a deep find teaches depth and lessens doubt, however hungry the kit is" {
+  var game = Game { ..Game(1), map: map_with(depth_percent: 90, doubt: 50), belly: each(1..=3) }
+  _ = game.play(:bury(Beetle { ..near, depth: :deep }))
+
+  // The truth is 4800, and the map had 4320. The lesson leaves 72 of that error, and noise adds at
+  // most 188.
+  expect 4540 <= game.map.at(0).crispness <= 4916
+  expect game.map.at(0).doubt == 47
+}
+
 test "a day's growth throws a true map off, but only slightly" (kit_number: u16) {
   var game = Game { ..Game(kit_number), map: map_with() }
   _ = game.play(:sleep)

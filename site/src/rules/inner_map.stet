@@ -84,6 +84,28 @@ pub table depth_lesson(depth: Depth) -> Int {
   :deep     => 85
 }
 
+// What a find teaches about each of bearing, depth and doubt.
+pub spec fn is_lesson(before: InnerMap, after: InnerMap, beetle: Beetle, sound: Sound) -> Bool {
+  (was, now) = (before.at(beetle.bearing), after.at(beetle.bearing))
+  crispness = sound.gap * beetle.depth.cm
+
+  is_cut_by(aim_lesson(beetle.distance), was.lag - sound.lag, now.lag - sound.lag)
+    and is_cut_by(depth_lesson(beetle.depth), was.crispness - crispness, now.crispness - crispness)
+    and is_cut_by(aim_lesson(beetle.distance) / 2, was.doubt, now.doubt)
+    and every direction: Direction {
+      is_no_worse(before.at(direction), after.at(direction), crispness)
+    }
+}
+
+spec fn is_cut_by(percent: Int, error_before: Int, error_after: Int) -> Bool {
+  percent > 0 and error_after == error_before * (100 - percent) / 100
+}
+
+spec fn is_no_worse(was: Memory, now: Memory, crispness: Int) -> Bool {
+  now.doubt <= was.doubt
+    and min(was.crispness, crispness) <= now.crispness <= max(was.crispness, crispness)
+}
+
 // Corrects the map around a beetle that was found, given how it sounded from the lookout.
 pub fn InnerMap.learn(edit self, beetle: Beetle, sound: Sound) {
   proved require sound.could_be_of(beetle)
@@ -95,6 +117,7 @@ pub fn InnerMap.learn(edit self, beetle: Beetle, sound: Sound) {
   // In the beetle's own direction, the lesson brings the map nearer to what was heard.
   spec error_before = ((old @at(beetle.bearing)).lag - sound.lag).abs()
   claim (@at(beetle.bearing).lag - sound.lag).abs() <= max(0, error_before - 1)
+  claim is_lesson(old self, self, beetle, sound)
 
   lag_across_map = @at(edge).lag - @at(-edge).lag
   @memories = List.filled_by(2 * edge + 1, index => {
