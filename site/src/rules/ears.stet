@@ -1,6 +1,6 @@
 // What a rustle sounds like to two ears, and how that changes as they grow.
 import json { Json }
-import ./ground { Beetle, Spot }
+import ./ground { Beetle, Spot, lookout }
 
 // Ears are measured in millimeters.
 pub const rescued_length = 60
@@ -80,4 +80,18 @@ pub proof fn hunger_dulls_hearing(ears: Ears, beetle: Beetle, from: Spot, noise:
 
   prove hungry.blur * noise.lag == fed.blur * noise.lag + hunger_blur * noise.lag
   prove if noise.lag >= 0 { fed.blur * noise.lag >= 0 } else { fed.blur * noise.lag <= 0 }
+}
+
+// However hungry or unlucky the kit is, what it hears from its lookout is near the truth.
+pub proof fn hears_near_the_truth(ears: Ears, beetle: Beetle, is_hungry: Bool, noise: Noise) {
+  require beetle.is_measured_truly()
+
+  spec heard = ears.hear(beetle, lookout, is_hungry, noise)
+  claim (heard.lag - ears.lag_from(beetle.bearing)).abs() <= 90
+  claim (heard.gap * beetle.depth.cm - ears.crispness()).abs() <= ears.crispness() * 7 / 100
+
+  prove 0 <= heard.blur <= 88
+  prove (heard.blur * noise.gap).abs() <= 8800
+  spec gap = ears.crispness() / beetle.depth.cm
+  prove (gap * heard.blur * noise.gap).abs() <= gap * 8800
 }

@@ -59,6 +59,11 @@ pub fn beetle_nearest(bearing: Int, distance: Int, depth: Depth) -> Beetle {
 
 pub fn Beetle.spot(self) -> Spot { lookout.toward(@bearing, @distance) }
 
+// The prover can't follow this trigonometry, so a test tries it at every place in the pit.
+pub fn Beetle.is_measured_truly(self) -> Bool {
+  lookout.bearing_to(@spot()) == @bearing and (lookout.distance_to(@spot()) - @distance).abs() <= 1
+}
+
 // No hole is anywhere near this far off or this deep, but the limit shows that measuring one can't
 // overflow.
 const hole_limit = 300_000

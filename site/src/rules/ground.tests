@@ -8,6 +8,16 @@ test "a beetle lies at its bearing and distance" (beetle: Beetle) {
   expect (lookout.distance_to(beetle.spot()) - beetle.distance).abs() <= 1
 }
 
+test "every place in the pit is measured truly, which the proof about misleading lessons needs" {
+  for bearing in -70..=70 {
+    for distance in 80..=300 {
+      for depth in Depth.all {
+        expect Beetle { bearing, distance, depth }.is_measured_truly()
+      }
+    }
+  }
+}
+
 test "a hole has to be both near enough and deep enough" {
   beetle = Beetle { bearing: 0, distance: 200, depth: :deep }
   expect Hole { spot: Spot { east: 22, south: 200 }, depth: 20 }.uncovers(beetle)

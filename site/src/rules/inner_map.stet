@@ -1,7 +1,7 @@
 // The kit's inner map: what it expects each direction to sound like, and how a find corrects that.
 import json { Json }
 import random { Rng }
-import ./ears { Sound, rescued_ears }
+import ./ears { Ears, Noise, Sound, hears_near_the_truth, rescued_ears }
 import ./ground { Beetle, Depth, Distance }
 
 // The map is wider than the pit, since a kit can be wrong, and can walk past a beetle.
@@ -104,6 +104,38 @@ spec fn is_cut_by(percent: Int, error_before: Int, error_after: Int) -> Bool {
 spec fn is_no_worse(was: Memory, now: Memory, crispness: Int) -> Bool {
   now.doubt <= was.doubt
     and min(was.crispness, crispness) <= now.crispness <= max(was.crispness, crispness)
+}
+
+// No lesson leaves the kit more wrong than it was, beyond the little that noise can mislead it.
+// This compares the maps with the truth, and not with what was heard. A lag of 90 is at most 4.5°.
+pub proof fn lesson_never_misleads(
+  before: InnerMap,
+  after: InnerMap,
+  beetle: Beetle,
+  hearer: Ears,
+  is_hungry: Bool,
+  noise: Noise,
+) {
+  require beetle.is_measured_truly()
+  require is_lesson(before, after, beetle, hearer.hear(beetle, ground.lookout, is_hungry, noise))
+
+  spec lag = hearer.lag_from(beetle.bearing)
+  spec crispness = hearer.crispness()
+  claim is_no_farther(lag, before.at(beetle.bearing).lag, after.at(beetle.bearing).lag, 90)
+  claim every direction: Direction {
+    is_no_farther(
+      crispness,
+      before.at(direction).crispness,
+      after.at(direction).crispness,
+      crispness * 7 / 100,
+    )
+  }
+
+  hears_near_the_truth(hearer, beetle, is_hungry, noise)
+}
+
+spec fn is_no_farther(truth: Int, before: Int, after: Int, slack: Int) -> Bool {
+  (after - truth).abs() <= max((before - truth).abs(), slack)
 }
 
 // Corrects the map around a beetle that was found, given how it sounded from the lookout.
