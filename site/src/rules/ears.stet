@@ -1,6 +1,6 @@
 // What a rustle sounds like to two ears, and how that changes as they grow.
 import json { Json }
-import ./ground { Beetle, Spot, lookout }
+import ./ground { Bearing, Beetle, Spot, lookout }
 
 // Ears are measured in millimeters.
 pub const rescued_length = 60
@@ -94,4 +94,13 @@ pub proof fn hears_near_the_truth(ears: Ears, beetle: Beetle, is_hungry: Bool, n
   prove (heard.blur * noise.gap).abs() <= 8800
   spec gap = ears.crispness() / beetle.depth.cm
   prove (gap * heard.blur * noise.gap).abs() <= gap * 8800
+}
+
+// A day's growth shifts any lag in the pit by less than 6°'s worth, and any depth by less than 5%.
+pub proof fn growth_is_slight(before: Ears, after: Ears, bearing: Bearing) {
+  require 0 <= after.west - before.west <= 9 and 0 <= after.east - before.east <= 9
+
+  claim (after.lag_from(bearing) - before.lag_from(bearing)).abs()
+    < before.lag_from(6) - before.lag_from(0)
+  claim before.crispness() <= after.crispness() < before.crispness() * 105 / 100
 }

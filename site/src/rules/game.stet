@@ -23,6 +23,9 @@ pub type Game {
 }
   claim @tonight.beetles_left() >= 0
   claim every pub method { keeps_the_record(old self, self) }
+  claim every pub method {
+    @kit_number == old @kit_number and @leans_west == old @leans_west
+  }
 
 pub Game is Json
 
@@ -141,6 +144,10 @@ pub fn Game.play(edit self, move: Move) -> Hunt? {
     @tonight.ears.west >= min(old @tonight.ears.west + 5, 150)
       and @tonight.ears.east >= min(old @tonight.ears.east + 5, 150)
   }
+
+  // Neither grows by more than 9 mm, so old lessons are only slightly off.
+  claim @tonight.ears.west <= old @tonight.ears.west + 9
+  claim @tonight.ears.east <= old @tonight.ears.east + 9
 
   // The night's count goes up by one for a beetle that the kit dug up, and for nothing else.
   claim if move != :sleep {

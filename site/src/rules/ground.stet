@@ -78,5 +78,9 @@ pub fn Hole.is_over(self, beetle: Beetle) -> Bool {
 }
 
 pub fn Hole.uncovers(self, beetle: Beetle) -> Bool {
+  spec east = @spot.east - beetle.spot().east
+  spec south = @spot.south - beetle.spot().south
+  claim result == (east * east + south * south <= 22 * 22 and beetle.depth.cm - @depth <= 4)
+
   @is_over(beetle) and @depth + claw_reach >= beetle.depth.cm
 }

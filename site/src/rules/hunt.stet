@@ -121,6 +121,8 @@ Outcome is Json
 
 pub fn Hunt.outcome(self) -> Outcome {
   claim (result == :caught) == (@hole is some(dug) and dug.uncovers(@beetle))
+  claim (result == :too_unsure) == (@hole is none)
+  claim (result == :dug_wide) == (@hole is some(dug) and not dug.is_over(@beetle))
 
   hole = @hole else return :too_unsure
   if hole.uncovers(@beetle) { return :caught }

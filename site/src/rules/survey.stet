@@ -1,7 +1,7 @@
 // What the keeper knows about the kit's skill. It's worked out by trying hunts all over the pit,
 // with a fed kit and no noise.
 import ./game { Game }
-import ./ground { Bearing, Beetle, Depth, farthest, nearest, widest_bearing }
+import ./ground { Bearing, Beetle, Depth, Distance, farthest, nearest, widest_bearing }
 import ./hunt { Kit, no_noise }
 import ./wild
 
@@ -28,7 +28,18 @@ pub data Survey { rays: List<Ray> }
 pub fn Survey.new(of_game: Game) -> Survey {
   claim never panics
 
+  // It's of tonight's ears and the latest map, and doesn't depend on how hungry the kit is.
+  spec fed = Kit { ears: of_game.tonight.ears, map: of_game.map, is_hungry: false }
+  claim result.rays.size == 29
+  claim every i, ray in result.rays { is_ray_of(fed, 5 * i - 70, ray) }
+
   Survey.of_kit(Kit { ..of_game.kit(), is_hungry: false })
+}
+
+spec fn is_ray_of(kit: Kit, bearing: Int, ray: Ray) -> Bool {
+  ray.bearing == bearing
+    and ray.reaches.size == 3
+    and every depth: Depth { ray.reach(depth) == reach(kit, ray.bearing, depth) }
 }
 
 fn Survey.of_kit(kit: Kit) -> Survey {
@@ -47,12 +58,24 @@ fn Survey.of_kit(kit: Kit) -> Survey {
 fn reach(kit: Kit, bearing: Bearing, depth: Depth) -> Int {
   claim never panics
 
+  // The kit finds the beetle at every 10 cm up to its reach, and misses the next.
+  claim 70 <= result <= 300 and result % 10 == 0
+  claim every distance: Distance {
+    if distance % 10 == 0 and distance <= result + 10 {
+      is_found(kit, Beetle { bearing, distance, depth }) == (distance <= result)
+    }
+  }
+
   for distance in nearest..=farthest by distance_step {
     outcome = kit.hunt(Beetle { bearing, distance, depth }, no_noise).outcome()
     if outcome != :caught { return distance - distance_step }
   }
 
   farthest
+}
+
+spec fn is_found(kit: Kit, beetle: Beetle) -> Bool {
+  kit.hunt(beetle, no_noise).outcome() == :caught
 }
 
 // How much of the wild beetles' ground is within the kit's reach at this depth, rounded down.
