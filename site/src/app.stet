@@ -9,6 +9,9 @@ import ./play
 import ./scoreboard { Scoreboard }
 import ./stage { Stage }
 
+// No handler can change the saved game, except by making a move or taking a new kit.
+claim never uses Storage.set except [play.make, play.rescue_another]
+
 view Page() {
   <main class="dark" on.keydown={toolbar.press_key(event)}>
     <section class="theater">
