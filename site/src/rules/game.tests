@@ -1,4 +1,5 @@
 import ./ears { Ears }
+import ./ground { Depth }
 import ./maps { map_with }
 import ./night { Turn }
 
@@ -11,6 +12,13 @@ fn trial_after(caught: Int, hand_fed: Int = 0, missed: Int = 0) -> Game {
     + List.filled(hand_fed, Turn.hand_fed)
     + List.filled(missed, Turn.hunted(:dug_wide))
   Game { ..Game(1), map: map_with(), tonight: Night { ears: rescued_ears, plan: :trial, turns } }
+}
+
+// This game's night as a trial, after so many turns of every kind.
+fn at_trial_turn(game: Game, turn: Size) -> Game {
+  kinds = [Turn.hunted(:dug_wide), :hand_fed, :hunted(:caught)]
+  turns = List.filled_by(turn, index => kinds[index % 3])
+  Game { ..game, tonight: Night { ..game.tonight, plan: :trial, turns } }
 }
 
 test "eight unaided catches release the kit, and seven don't, however well it ate" {
@@ -103,6 +111,46 @@ test "the ears stop at an adult's length" {
   }
 
   expect game.night_number() == 19 and game.tonight.ears == Ears { west: 150, east: 150 }
+}
+
+test "the ear on the side that the kit leans to never falls behind the other" (kit_number: u16) {
+  var game = Game(kit_number)
+  leans_west = game.map.best_match(0) < 0
+  for _ in 0..18 {
+    _ = game.play(:sleep)
+    _ = game.play(:begin(:practice))
+    lead = game.tonight.ears.west - game.tonight.ears.east
+    expect if leans_west { lead >= 0 } else { lead <= 0 }
+  }
+}
+
+test "no two turns share their luck, and no two trials their beetles" {
+  var lucks = Set<Luck>(), trials = Set<List<Beetle>>()
+  for kit_number in 1..=2 {
+    var game = Game(kit_number)
+    for _ in 0..30 {
+      turns = List.filled_by(10, turn => at_trial_turn(game, turn))
+      for turn in turns { _ = lucks.add(turn.next_luck()) }
+      _ = trials.add(turns.map(turn => turn.next_wild_beetle()))
+      _ = game.play(:sleep)
+      _ = game.play(:begin(:practice))
+    }
+  }
+
+  expect (lucks.size, trials.size) == (600, 60)
+}
+
+test "the beetles that a trial really serves are on every side and at every depth" (
+  kit_number: u16,
+) {
+  var served = List<Beetle>()
+  for turn in 0..10 {
+    var game = at_trial_turn(Game(kit_number), turn)
+    served.push(game.play(:hunt_wild)?.beetle else panic("no hunt"))
+  }
+
+  expect served.map(beetle => (beetle.bearing + 70) / 14).sorted() == [0, 1, 2, 3, 4, 5, 6, 7, 8, 9]
+  expect Depth.all.map(depth => served.count(beetle => beetle.depth == depth)) == [3, 3, 4]
 }
 
 test "any moves can be tried, and every hunt is written down" (kit_number: Int, moves: List<Move>) {

@@ -56,3 +56,11 @@ test "each move takes an untaught kit nearer to the beetle" (
     expect listens[i].sound.range <= listens[i - 1].sound.range - 10
   }
 }
+
+test "noise misleads as far one way as the other" {
+  var rng = random.new(1), noises = List<Noise>()
+  for _ in 0..1000 { noises.extend(draw_luck(edit rng)) }
+  for drawn in [noises.map(noise => noise.lag), noises.map(noise => noise.gap)] {
+    expect drawn.min() == -100 and drawn.max() == 100 and (drawn.sum() / drawn.size).abs() <= 3
+  }
+}

@@ -1,4 +1,4 @@
-import ./ears { rescued_ears }
+import ./ears { Ears, rescued_ears }
 import ./inner_map { InnerMap }
 import ./maps { map_with }
 
@@ -20,4 +20,19 @@ test "each depth has its own reach" {
   seen = surveyed(map_with(depth_percent: 75))
   expect Depth.all.map(depth => seen.percent_in_reach(depth)) == [100, 100, 0]
   expect seen.readiness() == 66
+}
+
+test "the survey shows how grown ears throw a true map off" {
+  // These ears stretch each lag by a tenth, and shift it 4 degrees to the west.
+  seen = Survey.of_kit(Kit { ears: Ears { west: 85, east: 75 }, map: map_with() })
+  expect [0, 14, 28].map(index => seen.rays[index].believed) == [-81, -4, 73]
+}
+
+test "a trial is recommended from 80% of the wild ground" {
+  // A reach of 270 cm takes in 12 of the 15 wild distances.
+  ray = Ray { bearing: 0, believed: 0, reaches: [270, 270, 270] }
+  ready = Survey { rays: List.filled(29, ray) }
+  nearly = Survey { rays: List.filled(28, ray) + [Ray { ..ray, reaches: [270, 270, 260] }] }
+  expect ready.readiness() == 80 and ready.is_ready()
+  expect nearly.readiness() == 79 and not nearly.is_ready()
 }

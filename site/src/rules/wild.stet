@@ -34,3 +34,12 @@ test "wild beetles come from every side and every depth" (seed: u16) {
   expect Depth.all.map(depth => found.count(beetle => beetle.depth == depth)) == [3, 3, 4]
   expect found.all(beetle => beetle.distance >= 160)
 }
+
+test "no side of the pit is spared any depth" {
+  var rng = random.new(1), seen = Set<(Int, Depth)>()
+  for _ in 0..50 {
+    for beetle in beetles(edit rng) { _ = seen.add(((beetle.bearing + 70) / 14, beetle.depth)) }
+  }
+
+  expect seen.size == 30
+}
