@@ -12,6 +12,7 @@ live caption = narration.caption(play.shown, play.act, play.latest_hunt, play.li
 action end_night() {
   skip if running
 
+  asked_about = (play.shown.kit_number, play.shown.night_number())
   left = play.shown.tonight.beetles_left()
   if left > 0 {
     detail =
@@ -21,7 +22,8 @@ action end_night() {
     }
   }
 
-  play.make(:sleep)
+  // Another tab may have gone on to a later night while the question was open.
+  if (play.shown.kit_number, play.shown.night_number()) == asked_about { play.make(:sleep) }
 }
 
 pub view Controls() {

@@ -24,6 +24,30 @@ test "a move in another tab ends the hunt that this one is showing" {
   expect news(tab) == "Itri takes the beetle from your fingers."
 }
 
+test "a question left open can't end a later night that another tab has begun" {
+  set_time_limit(120s)
+  (tab, other) = (open_game(), open_game())
+  tab.click("Sleep until dusk")
+  for label in ["Sleep until dusk", "End the night"] { other.click(label) }
+  wait(4s)
+  other.click("Practice tonight")
+  wait(400ms)
+  tab.click("End the night")
+  wait(4s)
+  expect tab.is_visible("Night 2 · Practice")
+}
+
+test "a question left open can't give away a new kit that another tab has taken" {
+  set_time_limit(120s)
+  (tab, other) = (open_game(), open_game())
+  for label in ["Diary", "Start over"] { tab.click(label) }
+  for label in ["Diary", "Start over", "Take a new kit"] { other.click(label) }
+  wait(400ms)
+  expect tab.is_visible("Itri will go to another keeper, along with this diary.")
+  tab.click("Take a new kit")
+  expect news(tab).starts_with("Tiziri is an orphan")
+}
+
 test "a save that's damaged or breaks the rules gives a new kit" {
   set_time_limit(120s)
   tab = open_game()

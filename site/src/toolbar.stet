@@ -40,6 +40,7 @@ action start_over() {
   skip if running
 
   @open_sheet = none
+  asked_about = play.shown.kit_number
   detail = "{name_of(play.shown)} will go to another keeper, along with this diary."
   if await dialog.confirm(
     "Start over?",
@@ -47,7 +48,8 @@ action start_over() {
     accept: "Take a new kit",
     is_destructive: true,
   ) {
-    play.rescue_another()
+    // Another tab may have taken a new kit while the question was open.
+    if play.shown.kit_number == asked_about { play.rescue_another() }
   }
 }
 
