@@ -1,5 +1,10 @@
 import test_tabs { css, wait }
-import ./helpers { advice, give_lesson, is_gold, news, open_game, press_sand, tally }
+import ./helpers {
+  advice, fast_forward, give_lesson, is_gold, news, open_game, press_sand, sand_color, tally,
+}
+import ./rules/game { Game }
+import ./rules/ground { Beetle, lookout }
+import ./rules/keepers { Keeper }
 
 with test_tabs
 
@@ -70,4 +75,37 @@ test "a night has six beetles, and a double press sleeps only once" {
   tab.double_click("Sleep until dusk")
   wait(8s)
   expect tab.is_visible("Night 2 · Dusk")
+}
+
+test "the day smooths over the night's holes" {
+  set_time_limit(120s)
+  var played = Game(2)
+  done = played.play(:bury(Beetle { bearing: 10, distance: 160, depth: :shallow }))
+  spot = done?.hole?.spot else panic("the kit didn't dig")
+  (bearing, cm) = (F64(lookout.bearing_to(spot)), F64(lookout.distance_to(spot)))
+
+  tab = open_game()
+  give_lesson(tab, 10.0, 160.0)
+  expect sand_color(tab, bearing, cm).r < 70
+  for label in ["Sleep until dusk", "End the night"] { tab.click(label) }
+  fast_forward(tab, 6s)
+  expect sand_color(tab, bearing, cm).r > 120
+}
+
+test "even one unused beetle is asked about" {
+  var played = Game(2)
+  for _ in 0..5 {
+    _ = played.play(:bury(Beetle { bearing: 10, distance: 80, depth: :shallow }))
+  }
+
+  tab = open_game(saved: played)
+  tab.click("Sleep until dusk")
+  expect tab.is_visible("You still have 1 beetle, which won't keep until tomorrow.")
+}
+
+test "the ears are called fully grown only once both have stopped" {
+  set_time_limit(120s)
+  tab = open_game(saved: Keeper.doting.game_at_dusk(2, 14))
+  expect news(tab).starts_with("Itri's ears grew: the west by 0 mm, and the east by ")
+  expect news(open_game(saved: Keeper.doting.game_at_dusk(2, 20))) == "Itri's ears are fully grown."
 }

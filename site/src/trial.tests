@@ -64,3 +64,14 @@ test "a second tab follows a trial without hurrying it along" {
   other.click("Carry on here")
   expect becomes_true(10s, () => tally(other) == [2, 0, 0, 8])
 }
+
+test "a tab that was following runs the trial that it begins" {
+  set_time_limit(120s)
+  (tab, other) = (open_game(), open_game())
+  for label in ["Sleep until dusk", "End the night"] { other.click(label) }
+  wait(4s)
+  tab.click("Hold the trial")
+  wait(1s)
+  expect not tab.is_visible("Carry on here") and other.is_visible("Carry on here")
+  expect tally(other)[3] == 9
+}
