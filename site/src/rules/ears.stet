@@ -77,9 +77,6 @@ pub proof fn hunger_dulls_hearing(ears: Ears, beetle: Beetle, from: Spot, noise:
   spec true_lag = ears.lag_from(from.bearing_to(beetle.spot()))
   claim hungry.blur > fed.blur
   claim (hungry.lag - true_lag).abs() >= (fed.lag - true_lag).abs()
-
-  prove hungry.blur * noise.lag == fed.blur * noise.lag + hunger_blur * noise.lag
-  prove if noise.lag >= 0 { fed.blur * noise.lag >= 0 } else { fed.blur * noise.lag <= 0 }
 }
 
 // However hungry or unlucky the kit is, what it hears from its lookout is near the truth.
@@ -91,7 +88,6 @@ pub proof fn hears_near_the_truth(ears: Ears, beetle: Beetle, is_hungry: Bool, n
   claim (heard.gap * beetle.depth.cm - ears.crispness()).abs() <= ears.crispness() * 7 / 100
 
   prove 0 <= heard.blur <= 88
-  prove (heard.blur * noise.gap).abs() <= 8800
   spec gap = ears.crispness() / beetle.depth.cm
   prove (gap * heard.blur * noise.gap).abs() <= gap * 8800
 }
