@@ -12,23 +12,35 @@ It's written in Stet, whose pages are experimental. It has only been tried in Ch
 
 ## The rules
 
-These are proved, for every call that returns:
+These are proved, for every move on every night:
 
-- **The kit digs at its best estimate.** The bearing that it picks is one whose remembered lag between the ears is nearest to the lag that it heard, and the hole is the one that its last listen calls for.
-- **It moves to listen again when it's too unsure.** It digs exactly when its fan is within ±10°, moves only after a wider fan, and gives up only after the beetle's third and last rustle.
-- **Only finding a beetle corrects its map.** A miss, a hand-fed meal and a day's sleep all leave the map as it was.
-- **A find corrects the map around that direction.** The lag that's remembered for the beetle's bearing moves toward what was heard, and nothing changes 35° or more away.
-- **The ears keep growing,** by at least 5 mm a sleep, until they reach 150 mm.
-- **Release depends on the exact count of unaided catches.** A night's count starts afresh after each sleep, and goes up by one for a hole that uncovers the beetle, and for nothing else. The kit is released exactly when a trial ends with a count of eight or more. Hand-feeding never releases a kit that has fewer.
-- **There's always a move to make** until the kit is released, and none afterward.
+- **The kit digs at its best estimate.** The bearing that it picks is one whose remembered lag between the ears is nearest to the lag that it heard, and the depth is the whole centimeter that best fits the loudness. The hole is the one that its last listen calls for. The hunt that a move returns and counts is that very hunt, made with tonight's ears, map and hunger.
+- **It moves to listen again when it's too unsure.** Its fan is its doubt plus the sound's blur, of which 70% is left at the second rustle and 50% at the third. It digs exactly when the fan is within ±10°, moves only after a wider fan, and gives up only after the third and last rustle.
+- **Only finding a beetle corrects its map.** A miss, a hand-fed meal and a day's sleep all leave the map as it was. A find is a hole within 22 cm of the beetle that stops no more than 4 cm short.
+- **A find corrects the map around that direction.** At the beetle's bearing, the lag and the sense of depth move toward what was heard, by shares that depend only on the beetle's distance and depth, and the doubt falls by half the lag's share. Nowhere does the doubt grow, or the sense of depth move away from what was heard. Nothing changes 35° or more away.
+- **A find never misleads the kit by more than noise can,** even when it's hungry. Its lag for the beetle's bearing ends no farther from the truth than it was, or else within 4.5°. The same goes for its sense of depth in every direction, within 7%. This proof takes it as given that the beetle's bearing and distance are measured truly from the lookout, which a test tries at every place in the pit.
+- **The ears keep growing,** by 5 to 9 mm a sleep, until they reach 150 mm. A day's growth shifts any lag in the pit by less than 6°, and the sense of depth by less than 5%.
+- **Hunger.** The kit wakes with two thirds of a bellyful. A catch adds a third, any other hunt costs one, and hand-feeding fills it. At one third every rustle is less distinct, and when it's empty it can't hunt.
+- **A trial is seen through, with no help but feeding.** A night's plan is chosen only at dusk, and never changes. Nothing can be buried in a trial, and no move leaves one before its tenth beetle. Each hunt or meal uses up one beetle and is written down, and no move alters what's written.
+- **Release depends on the exact count of unaided catches.** A night's count starts afresh after each sleep, and goes up by one for a find, and for nothing else. The kit is released exactly when a trial ends with a count of eight or more. A beetle that you buried never counts toward that, and hand-feeding never releases a kit that has fewer.
+- **The reach that the gold is drawn from is true.** For every 5° and each depth, a fed kit with no noise finds the beetle at every 10 cm up to its reach, and misses the next one in the pit.
+- **There's always a move to make** until the kit is released, and none afterward. Neither a move nor working out the reach can panic, whatever save was loaded.
+
+The proofs stop at the rules, and say nothing of what's drawn. The compiler also checks that only two of the page's functions write the save: the one that makes a move, and the one that takes a new kit.
+
+These are checked at run time:
+
+- A save is checked as it's loaded. One that can't be read, has too many turns tonight or has a number outside its limits gives a new game. One that was edited by hand and keeps to those limits is believed.
+- A new kit's map is checked against the same limits.
 
 These are only tested:
 
-- The sums that those rules rest on: what each ear hears, the guess at depth, the width of the fan, where the kit steps, turning a bearing into a place, and whether a hole uncovers a beetle.
-- How much a lesson teaches about neighboring directions and about depth, and that growth throws a true map only slightly off.
-- That a trial has beetles on every side and at every depth, and that you can't bury any during one.
+- The trigonometry that turns a bearing and a distance into a place, and back. The claims share it with the code.
+- Exactly what each ear hears, where the kit steps, how large a lesson's shares are, and what it teaches about neighboring directions. A plain model checks these, with games of up to 25 nights for the lessons.
+- That a trial has beetles on every side and at every depth, that noise is even-handed, and that each turn has its own luck, which a reload doesn't change.
+- That an untaught map is wrong all over the pit, and that the ear on the side it leans to never falls behind the other.
 - That the game can be won. A simulated keeper who works at the gold's edge releases each of eight kits within a week, and five lazier keepers do worse.
-- The page: its figures, the gold, the fan and the holes, the pointer, touch and keys, saving, and two tabs at once.
+- The page: its figures, readiness, the gold, the fan and the holes, the pointer, touch and keys, saving, and two tabs at once.
 
 Sound is only tested not to break the page, and nobody has listened to it.
 
@@ -40,6 +52,7 @@ Sound is only tested not to break the page, and nobody has listened to it.
 - A trial has to be seen through, and its finds teach like any others. Failing one only costs the night.
 - The gold is worked out for a fed kit with no noise, so a beetle near its edge may go either way. An unsure kit creeps closer before it digs. So the gold can reach a little farther for a deeper, fainter beetle, and can draw in a little when a lesson makes the kit bolder.
 - Luck is fixed by the kit and the night, and a move is saved as it's made, so a reload changes nothing. Everyone starts with the same kit, Itri.
+- If another tab goes on to a later night or a new kit while this one is asking whether to end the old one, a yes does nothing.
 
 ## The code
 
