@@ -1,5 +1,6 @@
 import ./ears { Ears }
 import ./ground { Depth }
+import ./inner_map { Memory }
 import ./maps { map_with }
 import ./night { Turn }
 
@@ -91,6 +92,25 @@ test "a deep find teaches depth and lessens doubt, however hungry the kit is" {
   // most 188.
   expect 4540 <= game.map.at(0).crispness <= 4916
   expect game.map.at(0).doubt == 47
+}
+
+test "finds straight ahead don't spoil what a grown kit knows about each side" {
+  grown = Ears { west: 150, east: 150 }
+
+  // The map is true all over the pit. Its far edges, which few lessons reach, are as they were.
+  map = InnerMap.of(direction => Memory {
+    lag: (if direction.abs() <= 80 { grown } else { rescued_ears }).lag_from(direction),
+    crispness: grown.crispness(),
+    doubt: 0,
+  })
+
+  var game = Game { ..Game(1), map, tonight: Night { ears: grown, plan: :practice, turns: [] } }
+  for _ in 0..4 { _ = game.play(:bury(far)) }
+  for bearing in [-25, 25] {
+    expect game.play(:bury(Beetle { ..far, bearing }))?.outcome() == some(:caught)
+  }
+
+  expect game.tonight.catches() == 6
 }
 
 test "a day's growth throws a true map off, but only slightly" (kit_number: u16) {
