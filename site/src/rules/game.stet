@@ -4,7 +4,7 @@ import random { Rng }
 import ./ears { rescued_ears }
 import ./ground { Beetle }
 import ./hunt { Hunt, Kit, Luck, draw_luck }
-import ./inner_map { Direction, InnerMap, is_lesson }
+import ./inner_map { Direction, InnerMap, is_lesson, is_truer }
 import ./night { Night, Plan, Stage, Turn }
 import ./wild
 
@@ -137,6 +137,11 @@ pub fn Game.play(edit self, move: Move) -> Hunt? {
   claim if result is some(done) and is_find(result) {
     surprise(@map, done) <= max(0, surprise(old @map, done) - 1)
       and is_lesson(old @map, @map, done.beetle, done.listens[0].sound)
+  }
+
+  // Measured against the truth, a find helps all around it, and misleads nowhere beyond its noise.
+  claim if result is some(done) and is_find(result) {
+    is_truer(old @map, @map, old @tonight.ears, done.beetle, done.listens[0].sound)
   }
 
   // Both ears grow at every sleep, until they're an adult's.

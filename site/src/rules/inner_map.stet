@@ -106,6 +106,24 @@ spec fn is_no_worse(was: Memory, now: Memory, crispness: Int) -> Bool {
     and min(was.crispness, crispness) <= now.crispness <= max(was.crispness, crispness)
 }
 
+// Each direction's lag ends as near to the truth as the sound was, or else no farther than before.
+// Within 30° of the beetle, it ends nearer than before.
+pub spec fn is_truer(
+  before: InnerMap,
+  after: InnerMap,
+  hearer: Ears,
+  beetle: Beetle,
+  sound: Sound,
+) -> Bool {
+  noise = (sound.lag - hearer.lag_from(beetle.bearing)).abs()
+  every direction: Direction {
+    truth = hearer.lag_from(direction)
+    gain = if (direction - beetle.bearing).abs() <= 30 { 1 } else { 0 }
+    (after.at(direction).lag - truth).abs()
+      <= max((before.at(direction).lag - truth).abs() - gain, noise)
+  }
+}
+
 // No lesson leaves the kit more wrong than it was, beyond the little that noise can mislead it.
 // This compares the maps with the truth, and not with what was heard. A lag of 90 is at most 4.5°.
 pub proof fn lesson_never_misleads(
