@@ -18,7 +18,7 @@ These are proved, for every move on every night:
 - **It moves to listen again when it's too unsure.** Its fan is its doubt plus the sound's blur, of which 70% is left at the second rustle and 50% at the third. It digs exactly when the fan is within ±10°, moves only after a wider fan, and gives up only after the third and last rustle.
 - **Only finding a beetle corrects its map.** A miss, a hand-fed meal and a day's sleep all leave the map as it was. A find is a hole within 22 cm of the beetle that stops no more than 4 cm short.
 - **A find corrects the map around that direction.** At the beetle's bearing, the lag and the sense of depth move toward what was heard, by shares that depend only on the beetle's distance and depth, and the doubt falls by half the lag's share. Nowhere does the doubt grow, or the sense of depth move away from what was heard. Nothing changes 35° or more away.
-- **A find never misleads the kit by more than noise can,** even when it's hungry. Its lag for the beetle's bearing ends no farther from the truth than it was, or else within 4.5°. The same goes for its sense of depth in every direction, within 7%. This proof takes it as given that the beetle's bearing and distance are measured truly from the lookout, which a test tries at every place in the pit.
+- **A find never misleads the kit by more than noise can,** even when it's hungry. In every direction, its remembered lag ends no farther from the truth than it was, and nearer within 30° of the beetle, or else within 4.5° of the truth. Its sense of depth ends no farther either, or else within 7%. This proof takes it as given that the beetle's bearing and distance are measured truly from the lookout, which a test tries at every place in the pit.
 - **The ears keep growing,** by 5 to 9 mm a sleep, until they reach 150 mm. A day's growth shifts any lag in the pit by less than 6°, and the sense of depth by less than 5%.
 - **Hunger.** The kit wakes with two thirds of a bellyful. A catch adds a third, any other hunt costs one, and hand-feeding fills it. At one third every rustle is less distinct, and when it's empty it can't hunt.
 - **A trial is seen through, with no help but feeding.** A night's plan is chosen only at dusk, and never changes. Nothing can be buried in a trial, and no move leaves one before its tenth beetle. Each hunt or meal uses up one beetle and is written down, and no move alters what's written.
@@ -36,7 +36,7 @@ These are checked at run time:
 These are only tested:
 
 - The trigonometry that turns a bearing and a distance into a place, and back. The claims share it with the code.
-- Exactly what each ear hears, where the kit steps, how large a lesson's shares are, and what it teaches about neighboring directions. A plain model checks these, with games of up to 25 nights for the lessons.
+- Exactly what each ear hears, where the kit steps, how large a lesson's shares are, and how much it teaches about neighboring directions. A plain model checks these, with games of up to 25 nights for the lessons.
 - That a trial has beetles on every side and at every depth, that noise is even-handed, and that each turn has its own luck, which a reload doesn't change.
 - That an untaught map is wrong all over the pit, and that the ear on the side it leans to never falls behind the other.
 - That the game can be won. A simulated keeper who works at the gold's edge releases each of eight kits within a week, and five lazier keepers do worse.
@@ -47,7 +47,7 @@ Sound is only tested not to break the page, and nobody has listened to it.
 ## Where the brief was silent
 
 - "The exact count" is read as a threshold that's counted exactly, so nine or ten catches release the kit too.
-- Bearing and depth are learned, from the lag and the difference in loudness between the ears. The kit knows distance from birth. This is a game's model, and not a zoologist's.
+- Bearing and depth are learned, from the lag and the difference in loudness between the ears. The kit knows distance from birth, and can feel how far apart its ears stand, which is how a find teaches it about the directions to each side. This is a game's model, and not a zoologist's.
 - The kit wakes with two thirds of a bellyful. A catch adds a third, and any other hunt costs one. At one third it hears worse, and when it's empty it has to be hand-fed, which uses one of the night's beetles, even in a trial.
 - A trial has to be seen through, and its finds teach like any others. Failing one only costs the night.
 - The gold is worked out for a fed kit with no noise, so a beetle near its edge may go either way. An unsure kit creeps closer before it digs. So the gold can reach a little farther for a deeper, fainter beetle, and can draw in a little when a lesson makes the kit bolder.

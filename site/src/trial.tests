@@ -8,13 +8,13 @@ with test_tabs
 
 test "a well taught kit feeds itself through a trial, and goes home" {
   set_time_limit(120s)
-  tab = open_game(saved: Keeper.careful.game_at_dusk(2, 7))
+  tab = open_game(saved: Keeper.careful.game_at_dusk(34, 5))
   expect tab.texts(css("button.primary")) == ["Hold the trial"]
   tab.click("Hold the trial")
   fast_forward(tab, 80s)
   expect tally(tab) == [9, 1, 0, 0]
   expect tab.texts(css(".trial-count")) == ["9 unaided catches · 8 needed"]
-  expect tab.texts(css(".ending *")) == ["Itri goes home", "Released on night 7"]
+  expect tab.texts(css(".ending *")) == ["Itri goes home", "Released on night 5"]
 
   tab.double_click("Rescue another kit")
   expect news(tab).starts_with("Tiziri is an orphan") and tab.count(css(".ending")) == 0

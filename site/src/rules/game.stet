@@ -239,6 +239,7 @@ fn Game.hunt(edit self, beetle: Beetle) -> Hunt {
   claim if is_find(result) {
     surprise(@map, result) <= max(0, surprise(old @map, result) - 1)
       and is_lesson(old @map, @map, beetle, result.listens[0].sound)
+      and is_truer(old @map, @map, old @tonight.ears, beetle, result.listens[0].sound)
   } else {
     identical(@map, old @map)
   }
@@ -246,7 +247,7 @@ fn Game.hunt(edit self, beetle: Beetle) -> Hunt {
   done = @kit().hunt(beetle, @next_luck())
   @tonight.turns.push(:hunted(done.outcome()))
   if done.outcome() == :caught {
-    @map.learn(beetle, done.listens[0].sound)
+    @map.learn(@tonight.ears, beetle, done.listens[0].sound)
     @belly = min(@belly + 1, full_belly)
   } else {
     @belly = max(@belly - 1, 0)

@@ -135,11 +135,16 @@ pub proof fn lesson_never_misleads(
   noise: Noise,
 ) {
   require beetle.is_measured_truly()
-  require is_lesson(before, after, beetle, hearer.hear(beetle, ground.lookout, is_hungry, noise))
 
-  spec lag = hearer.lag_from(beetle.bearing)
+  spec heard = hearer.hear(beetle, ground.lookout, is_hungry, noise)
+
+  require is_lesson(before, after, beetle, heard) and is_truer(before, after, hearer, beetle, heard)
+
   spec crispness = hearer.crispness()
-  claim is_no_farther(lag, before.at(beetle.bearing).lag, after.at(beetle.bearing).lag, 90)
+  claim every direction: Direction {
+    is_no_farther(hearer.lag_from(direction), before.at(direction).lag, after.at(direction).lag, 90)
+  }
+
   claim every direction: Direction {
     is_no_farther(
       crispness,
@@ -157,7 +162,7 @@ spec fn is_no_farther(truth: Int, before: Int, after: Int, slack: Int) -> Bool {
 }
 
 // Corrects the map around a beetle that was found, given how it sounded from the lookout.
-pub fn InnerMap.learn(edit self, beetle: Beetle, sound: Sound) {
+pub fn InnerMap.learn(edit self, hearer: Ears, beetle: Beetle, sound: Sound) {
   proved require sound.could_be_of(beetle)
 
   claim every direction: Direction {
@@ -168,21 +173,20 @@ pub fn InnerMap.learn(edit self, beetle: Beetle, sound: Sound) {
   spec error_before = ((old @at(beetle.bearing)).lag - sound.lag).abs()
   claim (@at(beetle.bearing).lag - sound.lag).abs() <= max(0, error_before - 1)
   claim is_lesson(old self, self, beetle, sound)
+  claim is_truer(old self, self, hearer, beetle, sound)
 
-  lag_across_map = @at(edge).lag - @at(-edge).lag
   @memories = List.filled_by(2 * edge + 1, index => {
-    offset = index - edge - beetle.bearing
-    prove if offset.abs() < lesson_width {
-      (offset * lag_across_map).abs() <= lesson_width * 20_000_000
-    }
+    direction = index - edge
 
+    // The kit can feel how far apart its ears now stand, and so how fast the lag changes to each
+    // side. The map can't tell it that, since the map may date from smaller ears.
     shown = Memory {
-      lag: sound.lag + offset * lag_across_map / (2 * edge),
+      lag: sound.lag + hearer.lag_from(direction) - hearer.lag_from(beetle.bearing),
       crispness: sound.gap * beetle.depth.cm,
       doubt: 0,
     }
 
-    @memories[index].corrected(shown, beetle, offset)
+    @memories[index].corrected(shown, beetle, direction - beetle.bearing)
   })
 }
 

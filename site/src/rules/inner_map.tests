@@ -9,7 +9,7 @@ expect (aim_lesson(80), aim_lesson(190), aim_lesson(300)) == (12, 46, 80)
 expect Depth.all.map(depth_lesson) == [8, 50, 85]
 
 fn taught(take map: InnerMap, beetle: Beetle) -> InnerMap {
-  map.learn(beetle, rescued_ears.hear(beetle, ground.lookout, false, Noise {}))
+  map.learn(rescued_ears, beetle, rescued_ears.hear(beetle, ground.lookout, false, Noise {}))
   map
 }
 

@@ -36,14 +36,15 @@ fn model_sound(kit: Kit, from: Spot, beetle: Beetle, noise: Noise) -> Sound {
 
 fn cm_deep(beetle: Beetle) -> Int { [6, 14, 24][Int(beetle.depth)] }
 
-fn model_lesson(before: InnerMap, found: Hunt) -> InnerMap {
+fn model_lesson(before: InnerMap, grown: Ears, found: Hunt) -> InnerMap {
   (beetle, heard) = (found.beetle, found.listens[0].sound)
+  span = 280 + grown.west + grown.east
   InnerMap.of(direction => {
     (was, offset) = (before.at(direction), direction - beetle.bearing)
     nearness = max(0, 100 - 100 * offset * offset / (35 * 35))
     aim = (12 + (beetle.distance - 80) * 68 / 220) * nearness / 100
     depth = [8, 50, 85][Int(beetle.depth)] * nearness / 100
-    lag = heard.lag + offset * (before.at(90).lag - before.at(-90).lag) / 180
+    lag = heard.lag + direction * span / 20 - beetle.bearing * span / 20
     crispness = heard.gap * cm_deep(beetle)
     Memory {
       lag: lag + (was.lag - lag) * (100 - aim) / 100,
@@ -96,7 +97,7 @@ test "through 25 nights, every hole is at the last guess and every lesson is the
       last = done.listens[done.listens.size - 1]
       expect hole.spot == walk(last.from, last.guess.bearing, last.sound.range)
       expect hole.depth == last.guess.depth
-      if done.outcome() == :caught { expected = model_lesson(expected, done) }
+      if done.outcome() == :caught { expected = model_lesson(expected, played.tonight.ears, done) }
     }
 
     expect played.map == expected
