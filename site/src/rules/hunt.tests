@@ -19,6 +19,21 @@ test "a twisted map finds a near beetle, but digs wide of a far one" {
   expect far.outcome() == :dug_wide
 }
 
+test "a growing kit finds the beetles around a bearing that it has been taught well" {
+  grown = Ears { west: 110, east: 110 }
+  lesson = Beetle { bearing: -45, distance: 300, depth: :shallow }
+  var map = map_with(twist: -24)
+  for _ in 0..4 {
+    map.learn(grown, lesson, grown.hear(lesson, lookout, false, Noise {}))
+  }
+
+  missed = List.filled_by(21, index => index - 55).filter(bearing => {
+    Kit { ears: grown, map }.hunt(Beetle { ..lesson, bearing }, no_noise).outcome() != :caught
+  })
+
+  expect missed == []
+}
+
 test "a kit that misjudges depth stops short of a deep beetle" {
   expect hunt_ahead(map_with(depth_percent: 50), 100).outcome() == :caught
 
