@@ -74,6 +74,13 @@ pub fn InnerMap.best_match(self, lag: Int) -> Direction {
   best
 }
 
+// However a map has been bent, a sound from farther east is never placed farther west.
+pub proof fn keeps_sounds_in_order(map: InnerMap, western_lag: Int, eastern_lag: Int) {
+  require western_lag <= eastern_lag
+
+  claim map.best_match(western_lag) <= map.best_match(eastern_lag)
+}
+
 // These give the percentage of its error that a find takes away. A beetle underfoot says little
 // about direction, and one at the surface says little about depth.
 pub fn aim_lesson(distance: Distance) -> Int { 12 + (distance - ground.nearest) * 68 / 220 }
