@@ -57,8 +57,8 @@ pub fn Keeper.release_night(self, kit_number: Int, nights: Int) -> Int? {
 }
 
 // A kit that's still here after ten nights counts as eleven.
-fn Keeper.nights_for_six_kits(self) -> Int {
-  [1, 2, 3, 4, 5, 6].sum(kit_number => @release_night(kit_number, 10) else 11)
+fn Keeper.nights_for_24_kits(self) -> Int {
+  List.filled_by(24, index => @release_night(index + 1, 10) else 11).sum()
 }
 
 test "lessons at the edge of the kit's reach send it home within a week" {
@@ -69,7 +69,7 @@ test "lessons at the edge of the kit's reach send it home within a week" {
 test "every lazier way of keeping costs at least two more nights a kit" {
   set_time_limit(120s)
   keeper = each(Keeper.timid, :shallow_only, :one_sided, :reckless, :doting)
-  expect keeper.nights_for_six_kits() >= Keeper.careful.nights_for_six_kits() + 12
+  expect keeper.nights_for_24_kits() >= Keeper.careful.nights_for_24_kits() + 2 * 24
 }
 
 test "however long a kit is neglected, there's somewhere to start teaching it" {
