@@ -14,6 +14,15 @@ test "lessons outlast a reload, and a reload can't take back a miss" {
   expect tally(tab) == [1, 1, 0, 4] and is_gold(tab, 15.0, 185.0)
 }
 
+// A test can't kill its browser, so this looks in the one area that outlasts that.
+test "a move is saved where a crash can't take it" {
+  tab = open_game()
+  tab.click("Hand-feed")
+  var fed = Game(2)
+  _ = fed.play(:hand_feed)
+  expect tab.stored(:unsent, "fennec") == some(json.encode(fed))
+}
+
 test "a move in another tab ends the hunt that this one is showing" {
   tab = open_game()
   press_sand(tab, -60.0, 300.0)
