@@ -1,13 +1,16 @@
 // Steps and questions that the page tests share.
 import json
-import test_tabs { BrowserTab, TestColor, css, open_blank_tab, wait }
+import test_tabs { BrowserTab, TestColor, css, open_tab, wait }
 import ./rules/game { Game }
 
 // Few frames make the tests quick, and the page keeps time by the clock anyway.
 pub fn open_game(saved: Game? = none) -> BrowserTab {
-  tab = open_blank_tab()
-  if saved is some(played) { tab.store(:local, "fennec", json.encode(played)) }
-  tab.visit("/")
+  tab = open_tab("/")
+  if saved is some(played) {
+    tab.store(:unsent, "fennec", json.encode(played))
+    tab.reload()
+  }
+
   tab.set_frame_rate(5)
   wait(400ms)
   tab

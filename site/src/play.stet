@@ -8,8 +8,14 @@ import ./rules/survey { Survey }
 
 const first_kit = 2
 
-// A move is saved as soon as it's made, so leaving in the middle of a hunt changes nothing.
-live saved = storage.slot("fennec", Game(first_kit), on.outside_change: follow_other_tab())
+// Earlier builds saved the game here. It's only read, and counts until the first move is saved.
+live earlier_save = storage.slot("fennec", Game(first_kit))
+
+// A move is saved as soon as it's made, so leaving in the middle of a hunt changes nothing. This
+// area outlasts a crash too.
+live saved =
+  storage.slot("fennec", @earlier_save.value, area: :unsent, on.outside_change: follow_other_tab())
+
 var before_move: Game? = none
 
 // Only the tab that moved last runs a trial, or two would race each other through it.

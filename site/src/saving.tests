@@ -23,6 +23,15 @@ test "a move is saved where a crash can't take it" {
   expect tab.stored(:unsent, "fennec") == some(json.encode(fed))
 }
 
+test "a game that an earlier build saved is carried on" {
+  tab = open_game()
+  tab.store(:local, "fennec", json.encode(Game(3)))
+  tab.reload()
+  tab.click("Hand-feed")
+  tab.reload()
+  expect news(tab) == "Tiziri takes the beetle from your fingers."
+}
+
 test "a move in another tab ends the hunt that this one is showing" {
   tab = open_game()
   press_sand(tab, -60.0, 300.0)
@@ -63,7 +72,7 @@ test "a save that's damaged or breaks the rules gives a new kit" {
   seven_meals = `"turns":[` + List.filled(7, `"hand_fed"`).join(",") + "]"
   overfed = json.encode(Game(3)).replace(`"turns":[]`, seven_meals)
   for (saved, name) in [(json.encode(Game(3)), "Tiziri"), (overfed, "Itri"), ("nonsense", "Itri")] {
-    tab.store(:local, "fennec", saved)
+    tab.store(:unsent, "fennec", saved)
     tab.reload()
     expect news(tab).starts_with("{name} is an orphan")
   }
@@ -78,7 +87,7 @@ test "a save whose map has impossible numbers gives a new kit, and not a broken 
     (`"crispness":`, `"crispness":-`),
     (`"lag":-`, `"lag":-900000000000000`),
   ] {
-    tab.store(:local, "fennec", json.encode(Game(3)).replace(sound, damaged))
+    tab.store(:unsent, "fennec", json.encode(Game(3)).replace(sound, damaged))
     tab.reload()
     expect news(tab).starts_with("Itri is an orphan")
   }
