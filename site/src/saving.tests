@@ -1,7 +1,8 @@
 import json
-import test_tabs { wait }
+import test_tabs { css, wait }
 import ./helpers { give_lesson, is_gold, news, open_game, press_sand, tally }
 import ./rules/game { Game }
+import ./rules/keepers { Keeper }
 
 with test_tabs
 
@@ -64,6 +65,15 @@ test "a question left open can't give away a new kit that another tab has taken"
   expect tab.is_visible("Itri will go to another keeper, along with this diary.")
   tab.click("Take a new kit")
   expect news(tab).starts_with("Tiziri is an orphan")
+}
+
+test "a tab that hasn't heard of a new kit can't wipe out its lessons" {
+  set_time_limit(120s)
+  tab = open_game(saved: Keeper.careful.game_at_dusk(2, 9))
+  newer = json.encode(Keeper.careful.game_at_dusk(3, 4))
+  tab.store(:unsent, "fennec", newer, is_heard: false)
+  tab.click("Rescue another kit")
+  expect tab.texts(css(".night")) == ["Night 4 · Dusk"]
 }
 
 test "a save that's damaged or breaks the rules gives a new kit" {
