@@ -76,6 +76,29 @@ test "a tab that hasn't heard of a new kit can't wipe out its lessons" {
   expect tab.texts(css(".night")) == ["Night 4 · Dusk"]
 }
 
+test "whatever is pressed in a tab that has fallen behind, it only catches up" {
+  set_time_limit(120s)
+  (first, dusk) = (Game(2), Keeper.careful.game_at_dusk(2, 2))
+  later_dusk = Keeper.careful.game_at_dusk(3, 4)
+  var later = copy later_dusk
+  _ = later.play(:begin(:practice))
+  cases: List<(Game, Game, List<Text>)> = [
+    (first, later, ["Hand-feed"]),
+    (first, later, [css("canvas"), css("canvas")]),
+    (first, later, ["Sleep until dusk", "End the night"]),
+    (first, later, ["Diary", "Start over", "Take a new kit"]),
+    (dusk, later_dusk, ["Practice tonight"]),
+    (dusk, later_dusk, ["Hold the trial"]),
+  ]
+
+  (seen, newer, targets) = cases[each(0..cases.size)]
+  tab = open_game(saved: seen)
+  tab.store(:unsent, "fennec", json.encode(newer), is_heard: false)
+  for target in targets { tab.press_in(target, "enter") }
+  expect tab.stored(:unsent, "fennec") == some(json.encode(newer))
+  expect news(tab).starts_with("Tiziri")
+}
+
 test "a save that's damaged or breaks the rules gives a new kit" {
   set_time_limit(120s)
   tab = open_game()
