@@ -12,6 +12,9 @@ import ./stage { Stage }
 // No handler can change the saved game, except by making a move or taking a new kit.
 claim never uses Storage.set except [play.make, play.rescue_another]
 
+// Nor can it skip the check that it's replacing the game that this tab has seen.
+claim never uses Storage.set except [play.save]
+
 view Page() {
   <main class="dark" on.keydown={toolbar.press_key(event)}>
     <section class="theater">

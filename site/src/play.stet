@@ -38,9 +38,14 @@ pub fn allows(move: Move) -> Bool { @before_move is none and @saved.value.allows
 
 pub fn make(move: Move) {
   if not allows(move) { return }
+  before = @saved.value
+  var after = copy before
+  hunted = after.play(move)
+  if not save(after) { return }
+
   take_the_lead()
-  @before_move = @saved.value
-  @latest_hunt = @saved.change(it => it.play(move))
+  @before_move = before
+  @latest_hunt = hunted
   @listens_shown = 0
   if move == :sleep { @finished_hunts.clear() }
   perform(acts.of_move(move, @latest_hunt))
@@ -51,8 +56,24 @@ pub fn take_the_lead() { @is_following = false }
 pub fn toggle_hurry() { @is_hurried = not @is_hurried }
 
 pub fn rescue_another() {
-  @saved.set(Game(@saved.value.kit_number +% 1))
-  drop_the_show()
+  if save(Game(@saved.value.kit_number +% 1)) { drop_the_show() }
+}
+
+type FellBehind {}
+
+// If another tab has saved a game that this one hasn't heard of, this takes that game instead, and
+// returns false.
+fn save(next: Game) -> Bool {
+  seen = @saved.value
+  @saved.change(newest => {
+    if newest != seen { fail FellBehind {} }
+    newest = next
+  }) catch FellBehind(_) {
+    @saved.read_again()
+    return false
+  }
+
+  true
 }
 
 // A trial goes on by itself, and waits only for a kit that has to be fed.

@@ -140,3 +140,15 @@ test "the game goes on when it can't be saved" {
   give_lesson(tab, 10.0, 100.0)
   expect tally(tab) == [2, 0, 0, 4]
 }
+
+test "moves that couldn't be saved are saved with the next one that can be" {
+  set_time_limit(120s)
+  tab = open_game()
+  for is_full in [false, true, false] {
+    tab.set_storage_full(is_full)
+    give_lesson(tab, 10.0, 100.0)
+  }
+
+  tab.reload()
+  expect tally(tab) == [3, 0, 0, 3]
+}
