@@ -75,6 +75,20 @@ test "a beetle can be buried with the keyboard" {
   expect becomes_true(11s, () => news(tab) == "Caught! Itri's map is corrected around 5° east.")
 }
 
+test "the keyboard can aim between its large steps" {
+  tab = open_game()
+  for key in ["right", "shift+right", "shift+right"] { tab.press_in(css("canvas"), key) }
+  expect tab.texts(css(".lesson-tag b")) == ["7° east, 1.2 m"]
+}
+
+test "the keyboard can put the aim away, to see the sand under its tag" {
+  tab = open_game()
+  tab.press_in(css("canvas"), "down")
+  expect tab.count(css(".lesson-tag")) == 1
+  tab.press("escape")
+  expect tab.count(css(".lesson-tag")) == 0
+}
+
 test "a tap buries a beetle, and an interrupted touch doesn't" {
   set_time_limit(120s)
   tab = open_game()
