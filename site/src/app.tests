@@ -1,4 +1,5 @@
-import test_tabs { becomes_true, css, wait }
+import json
+import test_tabs { BrowserTab, becomes_true, css, wait }
 import ./rules/game { Game }
 import ./rules/ground { Beetle, lookout }
 import ./rules/hunt { no_noise }
@@ -79,6 +80,32 @@ test "the keyboard can aim between its large steps" {
   tab = open_game()
   for key in ["right", "shift+right", "shift+right"] { tab.press_in(css("canvas"), key) }
   expect tab.texts(css(".lesson-tag b")) == ["7° east, 1.2 m"]
+}
+
+// Presses a key for each whole step, and with Shift for each of what's left.
+fn move_aim(tab: BrowserTab, key: Str, amount: Int, step: Int) {
+  for _ in 0..amount / step { tab.press(key) }
+  for _ in 0..amount % step { tab.press("shift+{key}") }
+}
+
+test "the keyboard can bury any beetle" (beetle: Beetle) {
+  set_time_limit(120s)
+  tab = open_game()
+  tab.press("{Int(beetle.depth) + 1}")
+  aim_at(tab, F64(beetle.bearing), F64(beetle.distance))
+  tag_by_mouse = tab.texts(css(".lesson-tag"))
+  tab.hover(css(".caption"))
+
+  tab.press_in(css("canvas"), "enter")
+  farther = beetle.distance - 120
+  move_aim(tab, if beetle.bearing < 0 { "left" } else { "right" }, beetle.bearing.abs(), 5)
+  move_aim(tab, if farther < 0 { "up" } else { "down" }, farther.abs(), 10)
+  expect tab.texts(css(".lesson-tag")) == tag_by_mouse
+
+  tab.press("enter")
+  var played = Game(2)
+  _ = played.play(:bury(beetle))
+  expect tab.stored(:unsent, "fennec") == some(json.encode(played))
 }
 
 test "the keyboard can put the aim away, to see the sand under its tag" {
