@@ -40,11 +40,13 @@ pub fn press(event: PointerEvent) {
 
 pub fn press_key(event: KeyEvent) {
   if event.alt or event.ctrl or event.meta { return }
+  (degrees, cm) = if event.shift { (1, 1) } else { (5, 10) }
   match event.key {
-    "ArrowLeft" => nudge(-5, 0)
-    "ArrowRight" => nudge(5, 0)
-    "ArrowUp" => nudge(0, -10)
-    "ArrowDown" => nudge(0, 10)
+    "ArrowLeft" => nudge(-degrees, 0)
+    "ArrowRight" => nudge(degrees, 0)
+    "ArrowUp" => nudge(0, -cm)
+    "ArrowDown" => nudge(0, cm)
+    "Escape" => clear()
     "Enter" | " " => if @under_pointer is none { nudge(0, 0) } else if not event.repeat { bury() }
     else => return
   }

@@ -1,7 +1,8 @@
 import json
+import random
 import test_tabs { BrowserTab, becomes_true, css, wait }
 import ./rules/game { Game }
-import ./rules/ground { Beetle, lookout }
+import ./rules/ground { Beetle, Depth, lookout }
 import ./rules/hunt { no_noise }
 import ./helpers { aim_at, give_lesson, is_gold, news, open_game, pixel_of, press_sand, sand_color }
 
@@ -88,8 +89,16 @@ fn move_aim(tab: BrowserTab, key: Str, amount: Int, step: Int) {
   for _ in 0..amount % step { tab.press("shift+{key}") }
 }
 
-test "the keyboard can bury any beetle" (beetle: Beetle) {
+// Each beetle takes a few seconds in a browser, so only eight are drawn.
+test "the keyboard can bury any beetle" {
   set_time_limit(120s)
+  var rng = random.new(each(1..=8))
+  beetle = Beetle {
+    bearing: rng.between(-70, 70),
+    distance: rng.between(80, 300),
+    depth: Depth.all[rng.below(3)],
+  }
+
   tab = open_game()
   tab.press("{Int(beetle.depth) + 1}")
   aim_at(tab, F64(beetle.bearing), F64(beetle.distance))

@@ -76,7 +76,10 @@ view GuideDialog() {
     <h2 tabindex="-1" autofocus>"How to raise a fennec"</h2>
     <Guide/>
     <shortcuts.Sheet commands={commands}/>
-    <p class="muted">"Tab to the sand to aim with the arrow keys, and bury with Enter."</p>
+    <p class="muted">
+      "Tab to the sand to aim with the arrow keys, and bury with Enter."
+      " Hold Shift for small steps. Escape puts the aim away."
+    </p>
     <footer>
       <button class="primary" on.click={@open_sheet = none}>"Back to the sand"</button>
     </footer>
