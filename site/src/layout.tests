@@ -1,5 +1,5 @@
-import test_tabs { css }
-import ./helpers { aim_at, open_game }
+import test_tabs { BrowserTab, css }
+import ./helpers { aim_at, fast_forward, open_game }
 import ./rules/keepers { Keeper }
 
 with test_tabs
@@ -17,4 +17,42 @@ test "the belly can be seen during a trial on a small phone" {
   tab.click("Hold the trial")
   mark = tab.bounding_box(css(".belly i:last-of-type"))
   expect mark.x + mark.width <= 320.0
+}
+
+// These include the narrowest window for each of the page's layouts.
+const widths = [320, 360, 601, 961, 1280]
+
+// The picture's frame hides whatever spills out of it, so the page wouldn't scroll.
+fn is_all_in_frame(tab: BrowserTab) -> Bool {
+  frame = tab.bounding_box(css(".theater"))
+  tab.bounding_boxes(css(".theater *")).all(part => {
+    frame.x <= part.x and part.x + part.width <= frame.x + frame.width
+  })
+}
+
+test "nothing is cut off while aiming, at any width" {
+  set_time_limit(120s)
+  tab = open_game()
+  tab.resize(each(widths), 740)
+  tab.click("Deep")
+  for bearing in [-70.0, -35.0, 0.0, 35.0, 70.0] {
+    aim_at(tab, bearing, 300.0)
+    expect tab.count(css(".lesson-tag")) == 1 and is_all_in_frame(tab)
+  }
+}
+
+test "nothing is cut off at dusk, in a trial or after it, at any width" {
+  set_time_limit(120s)
+  (keeper, night) = each((Keeper.doting, 2), (Keeper.careful, 7))
+  tab = open_game(saved: keeper.game_at_dusk(2, night))
+  for label in ["Fast", "Hold the trial"] {
+    tab.click(label)
+    fast_forward(tab, 40s)
+    for width in widths {
+      tab.resize(width, 740)
+      expect is_all_in_frame(tab)
+    }
+  }
+
+  expect tab.is_visible(if keeper == :doting { "Famished" } else { "Rescue another kit" })
 }
