@@ -53,7 +53,7 @@ canvas.aiming { cursor: pointer }
   display: grid;
   margin: 0;
   padding: 4px 10px;
-  translate: -50% calc(-100% - 26px);
+  translate: 0 calc(-100% - 26px);
   border-radius: 8px;
   background: #0f0d22c8;
   font-size: 0.75rem;
@@ -206,7 +206,7 @@ dialog.leaf { width: min(44rem, 100vw - 24px); max-width: none }
   .scoreboard hgroup, .tally { display: flex; flex-direction: row; align-items: center; justify-content: space-between }
   .scoreboard h1 { font-size: 1.25rem }
   .beetles { gap: 2px }
-  .beetles li { width: 21px; height: 21px }
+  .beetles li { width: min(21px, 5.5vw); height: min(21px, 5.5vw) }
   .beetles svg { width: 13px; height: 13px }
   .belly { font-size: 0.7rem }
   .belly i { width: 8px }
@@ -214,5 +214,5 @@ dialog.leaf { width: min(44rem, 100vw - 24px); max-width: none }
   .caption { min-height: 5.6rem }
   .caption strong { font-size: 1.1rem }
   .depths, .trial-count { width: 100% }
-  .choices button { flex: 1 }
+  .choices button { flex: 1; padding-inline: 3px }
 }

@@ -83,10 +83,14 @@ pub view Stage() {
 view LessonTag(beetle: Beetle) {
   point = geometry.point_of(beetle.spot())
 
+  // The tag is drawn back by the same share of its own width, which keeps it inside the picture.
+  percent_across = point.x * 100.0 / width
+
   <p
     class="lesson-tag"
     role="status"
-    style.left="{point.x.clamp(150.0, 810.0) * 100.0 / width}%"
+    style.left="{percent_across}%"
+    style.transform="translateX({-percent_across}%)"
     style.top="{point.y * 100.0 / height}%"
   >
     <b>"{narration.direction(beetle.bearing)}, {(F64(beetle.distance) / 100.0).to_fixed(1)} m"</b>
