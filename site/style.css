@@ -47,6 +47,7 @@ main {
 .stage { position: relative }
 canvas { display: block; width: 100%; height: auto; aspect-ratio: 960 / 620 }
 canvas.aiming { cursor: pointer }
+canvas:focus-visible { outline: 2px solid var(--gold); outline-offset: -7px }
 
 .lesson-tag {
   position: absolute;
