@@ -26,7 +26,7 @@ These are proved, for every move on every night:
 - **The reach that the gold is drawn from is true.** For every 5° and each depth, a fed kit with no noise finds the beetle at every 10 cm up to its reach, and misses the next one in the pit.
 - **There's always a move to make** until the kit is released, and none afterward. Neither a move nor working out the reach can panic, whatever save was loaded.
 
-The proofs stop at the rules, and say nothing of what's drawn. The compiler also checks that only two of the page's functions write the save: the one that makes a move, and the one that takes a new kit.
+The proofs stop at the rules, and say nothing of what's drawn. The compiler also checks that one function writes the save, and only to make a move or to take a new kit.
 
 These are checked at run time:
 
@@ -38,11 +38,12 @@ These are only tested:
 - The trigonometry that turns a bearing and a distance into a place, and back. The claims share it with the code.
 - Exactly what each ear hears, where the kit steps, how large a lesson's shares are, and how much it teaches about neighboring directions. A plain model checks these, with games of up to 25 nights for the lessons.
 - That a trial has beetles on every side and at every depth, that noise is even-handed, and that each turn has its own luck, which a reload doesn't change.
+- That a day's growth does throw a true map off. The proof only says that it's slight.
 - That an untaught map is wrong all over the pit, and that the ear on the side it leans to never falls behind the other.
 - That the game can be won. A simulated keeper who works at the gold's edge releases each of eight kits within a week, and five lazier keepers do worse.
-- The page: its figures, readiness, the gold, the fan and the holes, the pointer, touch and keys, saving, and two tabs at once.
+- The page: its figures, readiness, the gold, the fan and the holes, the pointer, touch and keys, saving, two tabs at once, and windows from 320 pixels wide.
 
-Sound is only tested not to break the page, and nobody has listened to it.
+That a save outlasts a browser's crash was only tried by hand, and a test checks just where it's kept. Sound is only tested not to break the page, and nobody has listened to it.
 
 ## Where the brief was silent
 
@@ -50,9 +51,11 @@ Sound is only tested not to break the page, and nobody has listened to it.
 - Bearing and depth are learned, from the lag and the difference in loudness between the ears. The kit knows distance from birth, and can feel how far apart its ears stand, which is how a find teaches it about the directions to each side. This is a game's model, and not a zoologist's.
 - The kit wakes with two thirds of a bellyful. A catch adds a third, and any other hunt costs one. At one third it hears worse, and when it's empty it has to be hand-fed, which uses one of the night's beetles, even in a trial.
 - A trial has to be seen through, and its finds teach like any others. Failing one only costs the night.
-- The gold is worked out for a fed kit with no noise, so a beetle near its edge may go either way. An unsure kit creeps closer before it digs. So the gold can reach a little farther for a deeper, fainter beetle, and can draw in a little when a lesson makes the kit bolder.
+- The gold is worked out for a fed kit with no noise, so a beetle near its edge may go either way, and about one in a hundred is missed even well inside. An unsure kit creeps closer before it digs. So the gold can reach a little farther for a deeper, fainter beetle, and can draw in a little when a lesson makes the kit bolder.
 - Luck is fixed by the kit and the night, and a move is saved as it's made, so a reload changes nothing. Everyone starts with the same kit, Itri.
-- If another tab goes on to a later night or a new kit while this one is asking whether to end the old one, a yes does nothing.
+- If another tab goes on to a later night or a new kit while this one is asking whether to end the old one, a yes does nothing. A tab that has missed another's save catches up at its next move, in place of making it.
+- The ears stop at an adult's 150 mm, by night 19 at the latest.
+- Only one kit's diary is kept. Start over asks first, and rescuing another kit after a release doesn't.
 
 ## The code
 

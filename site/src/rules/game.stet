@@ -261,8 +261,8 @@ fn Game.sleep(edit self) {
   var rng = @dice(:growth)
   (slower, faster) = (rng.between(5, 7), rng.between(7, 9))
 
-  // The ear on the side that the kit leans to grows faster, so growth doesn't undo that lean for
-  // it.
+  // The ear on the side that the kit leans to is never the slower, so growth doesn't undo that
+  // lean for it.
   grown = if @leans_west {
     @tonight.ears.grown(faster, slower)
   } else {
