@@ -18,7 +18,7 @@ These are proved, for every move on every night:
 - **It moves to listen again when it's too unsure.** Its fan is its doubt plus the sound's blur, of which 70% is left at the second rustle and 50% at the third. It digs exactly when the fan is within ±10°, moves only after a wider fan, and gives up only after the third and last rustle.
 - **Only finding a beetle corrects its map.** A miss, a hand-fed meal and a day's sleep all leave the map as it was. A find is a hole within 22 cm of the beetle that stops no more than 4 cm short.
 - **A find corrects the map around that direction.** At the beetle's bearing, the lag and the sense of depth move toward what was heard, by shares that depend only on the beetle's distance and depth, and the doubt falls by half the lag's share. Nowhere does the doubt grow, or the sense of depth move away from what was heard. Nothing changes 35° or more away.
-- **A find never bends a memory by more than noise can,** even when the kit is hungry. In every direction, its remembered lag ends no farther from the truth than it was, and nearer within 30° of the beetle, or else within 4.5° of the truth. Its sense of depth ends no farther either, or else within 7%. That's about the map, and not about each later guess: where the map is still far wrong, a guess can get worse before it gets better. This proof takes it as given that the beetle's bearing and distance are measured truly from the lookout, which a test tries at every place in the pit.
+- **A find never leads a memory astray by more than noise can,** even when the kit is hungry. In every direction, its remembered lag ends no farther from the truth than it was, and nearer within 30° of the beetle, or else within 4.5° of the truth. Its sense of depth ends no farther either, or else within 7%. That's about the map, and not about each later guess: where the map is still far wrong, a guess can get worse before it gets better. This proof takes it as given that the beetle's bearing and distance are measured truly from the lookout, which a test tries at every place in the pit.
 - **The ears keep growing,** by 5 to 9 mm a sleep, until they reach 150 mm. A day's growth shifts any lag in the pit by less than 6°, and the sense of depth by less than 5%.
 - **Hunger.** The kit wakes with two thirds of a bellyful. A catch adds a third, any other hunt costs one, and hand-feeding fills it. At one third every rustle is less distinct, and when it's empty it can't hunt.
 - **A trial is seen through, with no help but feeding.** A night's plan is chosen only at dusk, and never changes. Nothing can be buried in a trial, and no move leaves one before its tenth beetle. Each hunt or meal uses up one beetle and is written down, and no move alters what's written.
