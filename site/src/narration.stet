@@ -1,8 +1,10 @@
 // What the page says about the game.
 import ./acts { Act }
 import ./rules/game { Game }
+import ./rules/ground { Depth }
 import ./rules/hunt { Hunt, Listen }
 import ./rules/night { catches_for_release }
+import ./rules/survey { Survey }
 import ./rules/wild
 
 const names: List<Text> = ["Tafat", "Azru", "Itri", "Tiziri", "Anzar", "Nour", "Zuzu", "Sahel"]
@@ -23,7 +25,25 @@ pub data Caption { news: Text, advice: Text }
 
 fn say(news: Str, advice: Str) -> Caption { Caption { news, advice } }
 
-pub fn caption(shown: Game, act: Act, latest: Hunt?, listen: Listen?) -> Caption {
+pub fn caption(
+  shown: Game,
+  skill: Survey,
+  depth: Depth,
+  act: Act,
+  latest: Hunt?,
+  listen: Listen?,
+) -> Caption {
+  // Whenever the keeper could bury a beetle where there's no gold, the advice says so.
+  spec can_bury = shown.stage() == :practice and shown.tonight.turns.size < 6 and shown.belly > 0
+  claim if act.shows_result and can_bury and every ray in skill.rays { ray.reach(depth) < 80 } {
+    result.advice
+      == if depth == :shallow {
+        "There's no gold at this depth yet."
+      } else {
+        "There's no gold at this depth yet. Try a shallower beetle."
+      }
+  }
+
   name = name_of(shown)
   if act == :sleep {
     return say("{name} sleeps through the heat of the day.", "Kits grow in their sleep.")

@@ -1,5 +1,8 @@
 import test_tabs { wait }
 import ./helpers { advice, give_lesson, news, open_game }
+import ./rules/game { Move }
+import ./rules/ground { Beetle }
+import ./rules/hunt { Kit, no_noise }
 
 const no_gold = "There's no gold at this depth yet. Try a shallower beetle."
 
@@ -25,4 +28,31 @@ test "a miss where there's no gold says so, until the kit has to be fed" with te
   tab.click("Hand-feed")
   wait(2s)
   expect news(tab) == "Itri takes the beetle from your fingers." and advice(tab) == no_gold
+}
+
+// This tries the pit's near edge itself, apart from the survey that the page draws from.
+fn finds_any_beetle(played: Game, depth: Depth) -> Bool {
+  fed = Kit { ..played.kit(), is_hungry: false }
+  List
+    .filled_by(29, index => Beetle { bearing: 5 * index - 70, distance: 80, depth })
+    .any(beetle => fed.hunt(beetle, no_noise).outcome() == :caught)
+}
+
+test "in any practice, advice speaks of gold only if there's some, and denies it only if there's none" (
+  kit_number: u8,
+  moves: List<Move>,
+) {
+  var played = Game(kit_number)
+  for move in moves {
+    latest = played.play(move)
+    if played.stage() != :practice { continue }
+    skill = Survey(played)
+    for depth in Depth.all {
+      has_gold = finds_any_beetle(played, depth)
+      for act in Act.all {
+        said = caption(played, skill, depth, act, latest, latest?.last_listen()).advice
+        if said.contains("gold") { expect has_gold == not said.contains("no gold") }
+      }
+    }
+  }
 }
