@@ -24,9 +24,10 @@ These are proved, for every move on every night:
 - **A trial is seen through, with no help but feeding.** A night's plan is chosen only at dusk, and never changes. Nothing can be buried in a trial, and no move leaves one before its tenth beetle. Each hunt or meal uses up one beetle and is written down, and no move alters what's written.
 - **Release depends on the exact count of unaided catches.** A night's count starts afresh after each sleep, and goes up by one for a find, and for nothing else. The kit is released exactly when a trial ends with a count of eight or more. A beetle that you buried never counts toward that, and hand-feeding never releases a kit that has fewer.
 - **The reach that the gold is drawn from is true.** For every 5° and each depth, a fed kit with no noise finds the beetle at every 10 cm up to its reach, and misses the next one in the pit.
+- **The advice says when there's no gold.** Between hunts on a practice night, if the reach at the chosen depth gets into the pit at no bearing, the advice is "There's no gold at this depth yet.", and suggests a shallower beetle unless Shallow is chosen. That's while there's a beetle left and the kit can hunt, since sleep and hand-feeding come first.
 - **There's always a move to make** until the kit is released, and none afterward. Neither a move nor working out the reach can panic, whatever save was loaded.
 
-The proofs stop at the rules, and say nothing of what's drawn. The compiler also checks that one function writes the save, and only to make a move or to take a new kit.
+The proofs stop at the rules and that advice, and say nothing of what's drawn. The compiler also checks that one function writes the save, and only to make a move or to take a new kit.
 
 These are checked at run time:
 
@@ -41,6 +42,7 @@ These are only tested:
 - That a day's growth does throw a true map off. The proof only says that it's slight.
 - That an untaught map is wrong all over the pit, and that the ear on the side it leans to never falls behind the other.
 - That the game can be won. A simulated keeper who works at the gold's edge releases each of eight kits within a week, and five lazier keepers do worse.
+- That the advice never denies gold that's there, and that the page gives it for the chosen depth.
 - The page: its figures, readiness, the gold, the fan and the holes, the pointer, touch and keys, saving, two tabs at once, and windows from 320 pixels wide.
 
 That a save outlasts a browser's crash was only tried by hand, and a test checks just where it's kept. Sound is only tested not to break the page, and nobody has listened to it.

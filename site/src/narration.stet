@@ -54,10 +54,10 @@ pub fn caption(
   if shown.stage() is :failed_trial | :released { return verdict(shown) }
 
   usual = if latest is some(done) { after_hunt(name, done) } else { between_hunts(shown) }
-  Caption { ..usual, advice: urgent_advice(shown) else usual.advice }
+  Caption { ..usual, advice: urgent_advice(shown, skill, depth) else usual.advice }
 }
 
-fn urgent_advice(shown: Game) -> Text? {
+fn urgent_advice(shown: Game, skill: Survey, depth: Depth) -> Text? {
   name = name_of(shown)
   if shown.tonight.beetles_left() == 0 { return "That was the last beetle. Let {name} sleep." }
   if shown.belly == 0 {
@@ -68,7 +68,9 @@ fn urgent_advice(shown: Game) -> Text? {
     return "These beetles are wild, and {name} has to find them alone."
   }
 
-  none
+  if skill.reaches_pit(depth) { return none }
+  no_gold = "There's no gold at this depth yet."
+  if depth == :shallow { no_gold } else { "{no_gold} Try a shallower beetle." }
 }
 
 fn verdict(shown: Game) -> Caption {

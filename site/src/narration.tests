@@ -1,3 +1,4 @@
+import json
 import test_tabs { wait }
 import ./helpers { advice, give_lesson, news, open_game }
 import ./rules/game { Move }
@@ -28,6 +29,27 @@ test "a miss where there's no gold says so, until the kit has to be fed" with te
   tab.click("Hand-feed")
   wait(2s)
   expect news(tab) == "Itri takes the beetle from your fingers." and advice(tab) == no_gold
+}
+
+test "with no gold even for a shallow beetle, nothing shallower is suggested" with test_tabs {
+  too_unsure = json.encode(Game(2)).replace(`"doubt":140`, `"doubt":900`)
+  tab = open_game(saved: json.decode<Game>(too_unsure))
+  expect advice(tab) == "There's no gold at this depth yet."
+}
+
+fn advice_for_deep(moves: [Move]) -> Text {
+  var played = Game(2)
+  for move in moves { _ = played.play(move) }
+  expect not Survey(played).reaches_pit(:deep)
+  caption(played, Survey(played), :deep, :rest, none, none).advice
+}
+
+test "the last beetle, dusk and a trial keep their advice where there's no gold" {
+  far = Move.bury(Beetle { bearing: -60, distance: 300, depth: :deep })
+  expect advice_for_deep([far, :hand_feed, far, :hand_feed, far, :hand_feed])
+    == "That was the last beetle. Let Itri sleep."
+  expect advice_for_deep([:sleep]).starts_with("Old lessons are a little off now.")
+  expect advice_for_deep([:sleep, :begin(:trial)]).starts_with("These beetles are wild")
 }
 
 // This tries the pit's near edge itself, apart from the survey that the page draws from.

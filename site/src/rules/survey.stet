@@ -78,6 +78,11 @@ spec fn is_found(kit: Kit, beetle: Beetle) -> Bool {
   kit.hunt(beetle, no_noise).outcome() == :caught
 }
 
+// Whether there's any gold at this depth, even if it's all short of the wild beetles' ground.
+pub fn Survey.reaches_pit(self, depth: Depth) -> Bool {
+  @rays.any(ray => ray.reach(depth) >= nearest)
+}
+
 // How much of the wild beetles' ground is within the kit's reach at this depth, rounded down.
 pub fn Survey.percent_in_reach(self, depth: Depth) -> Int {
   places = @rays.sum(ray => wild_places_within(ray.reach(depth)))

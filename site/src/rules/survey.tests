@@ -36,3 +36,9 @@ test "a trial is recommended from 80% of the wild ground" {
   expect ready.readiness() == 80 and ready.is_ready()
   expect nearly.readiness() == 79 and not nearly.is_ready()
 }
+
+test "the nearest place at one bearing is enough to count as gold" {
+  bare = Ray { bearing: 0, believed: 0, reaches: [70, 70, 70] }
+  seen = Survey { rays: List.filled(28, bare) + [Ray { ..bare, reaches: [70, 80, 70] }] }
+  expect Depth.all.map(depth => seen.reaches_pit(depth)) == [false, true, false]
+}
