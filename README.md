@@ -57,6 +57,7 @@ That a save outlasts a browser's crash was only tried by hand, and a test checks
 - Luck is fixed by the kit and the night, and a move is saved as it's made, so a reload changes nothing. Everyone starts with the same kit, Itri.
 - If another tab goes on to a later night or a new kit while this one is asking whether to end the old one, a yes does nothing. A tab that has missed another's save catches up at its next move, in place of making it.
 - The ears stop at an adult's 150 mm, by night 19 at the latest.
+- A new kit starts with Shallow chosen, in every tab that shows it. Otherwise a tab keeps its choice of depth until it's reloaded, from night to night too.
 - Only one kit's diary is kept. Start over asks first, and rescuing another kit after a release doesn't.
 
 ## The code

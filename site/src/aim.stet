@@ -23,6 +23,12 @@ pub live preview: Beetle? = if play.act == :react { none } else { @beetle }
 
 pub fn choose(chosen: Depth) { @depth = chosen }
 
+task start_each_kit_shallow {
+  restart on play.shown.kit_number
+
+  @depth = :shallow
+}
+
 pub fn follow(event: PointerEvent) {
   @pointer = at(event.x, event.y) * (geometry.width / event.width)
 }
