@@ -1,6 +1,6 @@
 import json
 import test_tabs { BrowserTab, css, wait }
-import ./helpers { fast_forward, is_gold, news, open_game }
+import ./helpers { fast_forward, is_gold, news, open_game, tally }
 import ./rules/game { Game }
 import ./rules/keepers { Keeper }
 
@@ -52,4 +52,55 @@ test "however a tab comes to a later game, Shallow is chosen exactly if it's ano
   tab.store(:unsent, "fennec", later, is_heard: is_heard)
   if not is_heard { tab.click("Hand-feed") }
   expect chosen_depth(tab) == if is_another_kit { "Shallow" } else { "Middling" }
+}
+
+fn released_itri() -> Game { Keeper.careful.game_at_dusk(2, 9) }
+
+test "rescuing another kit asks first, and the diary is kept until the answer is yes" {
+  set_time_limit(120s)
+  released = released_itri()
+  tab = open_game(saved: released)
+  tab.double_click("Rescue another kit")
+  expect tab.is_visible("Rescue another kit?") and tab.is_visible("Itri's diary won't be kept.")
+  expect tab.stored(:unsent, "fennec") == some(json.encode(released))
+
+  tab.press("escape")
+  for label in ["Rescue another kit", "Cancel"] { tab.click(label) }
+  tab.reload()
+  expect tab.is_visible("Itri goes home")
+  tab.click("Diary")
+  wait(400ms)
+  expect tab.texts(css("tbody tr")).count(row => row != "") == released.night_number()
+
+  for label in ["Back to the sand", "Rescue another kit", "Take a new kit"] { tab.click(label) }
+  expect news(tab).starts_with("Tiziri is an orphan") and tab.is_visible("Night 1 · Practice")
+}
+
+test "a held key doesn't answer the question that it opened" {
+  set_time_limit(120s)
+  tab = open_game(saved: released_itri())
+  key = each("enter", "space")
+  tab.focus("Rescue another kit")
+  tab.key_down(key)
+  for _ in 0..3 {
+    wait(400ms)
+    tab.key_repeat(key)
+  }
+
+  tab.key_up(key)
+  expect tab.is_visible("Rescue another kit?") and tab.is_visible("Itri goes home")
+}
+
+test "a yes does nothing once another tab has rescued another kit" {
+  set_time_limit(120s)
+  (tab, other) = (open_game(saved: released_itri()), open_game())
+  for either in [tab, other] { either.click("Rescue another kit") }
+  for label in ["Take a new kit", "Hand-feed"] { tab.click(label) }
+  wait(400ms)
+  other.click("Take a new kit")
+  wait(2s)
+  for either in [tab, other] {
+    expect news(either) == "Tiziri takes the beetle from your fingers."
+    expect either.is_visible("Night 1 · Practice") and tally(either) == [0, 0, 1, 5]
+  }
 }
