@@ -15,6 +15,9 @@ claim never uses Storage.set except [play.make, play.rescue_another]
 // Nor can it skip the check that it's replacing the game that this tab has seen.
 claim never uses Storage.set except [play.save]
 
+// And a new kit is never taken without a yes.
+claim before play.rescue_another() { dialog.confirm returned true }
+
 view Page() {
   <main class="dark" on.keydown={toolbar.press_key(event)}>
     <section class="theater">
