@@ -25,9 +25,10 @@ These are proved, for every move on every night:
 - **Release depends on the exact count of unaided catches.** A night's count starts afresh after each sleep, and goes up by one for a find, and for nothing else. The kit is released exactly when a trial ends with a count of eight or more. A beetle that you buried never counts toward that, and hand-feeding never releases a kit that has fewer.
 - **The reach that the gold is drawn from is true.** For every 5° and each depth, a fed kit with no noise finds the beetle at every 10 cm up to its reach, and misses the next one in the pit.
 - **The advice says when there's no gold.** Between hunts on a practice night, if the reach at the chosen depth gets into the pit at no bearing, the advice is "There's no gold at this depth yet.", and suggests a shallower beetle unless Shallow is chosen. That's while there's a beetle left and the kit can hunt, since sleep and hand-feeding come first.
+- **No new kit is taken without a yes,** by Start over, Rescue another kit or any other control. That the yes was about that very kit is only tested.
 - **There's always a move to make** until the kit is released, and none afterward. Neither a move nor working out the reach can panic, whatever save was loaded.
 
-The proofs stop at the rules and that advice, and say nothing of what's drawn. The compiler also checks that one function writes the save, and only to make a move or to take a new kit.
+The proofs stop there, and say nothing of what's drawn. The compiler also checks that one function writes the save, and only to make a move or to take a new kit.
 
 These are checked at run time:
 
@@ -58,7 +59,7 @@ That a save outlasts a browser's crash was only tried by hand, and a test checks
 - If another tab goes on to a later night or a new kit while this one is asking whether to end the old one, a yes does nothing. A tab that has missed another's save catches up at its next move, in place of making it.
 - The ears stop at an adult's 150 mm, by night 19 at the latest.
 - A new kit starts with Shallow chosen, in every tab that shows it. Otherwise a tab keeps its choice of depth until it's reloaded, from night to night too.
-- Only one kit's diary is kept. Start over asks first, and rescuing another kit after a release doesn't.
+- Only one kit's diary is kept. So Start over asks first, and so does rescuing another kit after a release. A double click or a held key doesn't answer the question that it opened.
 
 ## The code
 

@@ -26,6 +26,11 @@ action end_night() {
   if (play.shown.kit_number, play.shown.night_number()) == asked_about { play.make(:sleep) }
 }
 
+fn offer_rescue() {
+  detail = "{narration.name_of(play.shown)}'s diary won't be kept."
+  play.offer_new_kit("Rescue another kit?", detail)
+}
+
 pub view Controls() {
   <div class="controls">
     <p class="caption" role="status">
@@ -52,7 +57,7 @@ pub view Controls() {
         }
         :released => {
           <TrialCount/>
-          <button class="primary" disabled={play.act != :rest} on.click={play.rescue_another()}>
+          <button class="primary" disabled={play.act != :rest} on.click={offer_rescue()}>
             "Rescue another kit"
           </button>
         }

@@ -1,5 +1,6 @@
 // The game in hand, and how far the page has got with showing its latest move.
 import storage
+import widgets/dialog
 import ./sound
 import ./acts { Act }
 import ./rules/game { Game, Move }
@@ -55,7 +56,17 @@ pub fn take_the_lead() { @is_following = false }
 
 pub fn toggle_hurry() { @is_hurried = not @is_hurried }
 
-pub fn rescue_another() {
+pub action offer_new_kit(question: Text, detail: Text) {
+  skip if running
+
+  asked_about = @shown.kit_number
+  if await dialog.confirm(question, detail: detail, accept: "Take a new kit", is_destructive: true) {
+    // Another tab may have taken a new kit while the question was open.
+    if @shown.kit_number == asked_about { rescue_another() }
+  }
+}
+
+fn rescue_another() {
   if save(Game(@saved.value.kit_number +% 1)) { drop_the_show() }
 }
 

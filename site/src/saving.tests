@@ -72,7 +72,7 @@ test "a tab that hasn't heard of a new kit can't wipe out its lessons" {
   tab = open_game(saved: Keeper.careful.game_at_dusk(2, 9))
   newer = json.encode(Keeper.careful.game_at_dusk(3, 4))
   tab.store(:unsent, "fennec", newer, is_heard: false)
-  tab.click("Rescue another kit")
+  for label in ["Rescue another kit", "Take a new kit"] { tab.click(label) }
   expect tab.texts(css(".night")) == ["Night 4 · Dusk"]
 }
 

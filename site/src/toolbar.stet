@@ -36,21 +36,10 @@ pub fn press_key(event: KeyEvent) {
   }
 }
 
-action start_over() {
-  skip if running
-
+fn start_over() {
   @open_sheet = none
-  asked_about = play.shown.kit_number
   detail = "{name_of(play.shown)} will go to another keeper, along with this diary."
-  if await dialog.confirm(
-    "Start over?",
-    detail: detail,
-    accept: "Take a new kit",
-    is_destructive: true,
-  ) {
-    // Another tab may have taken a new kit while the question was open.
-    if play.shown.kit_number == asked_about { play.rescue_another() }
-  }
+  play.offer_new_kit("Start over?", detail)
 }
 
 pub view Toolbar() {

@@ -16,7 +16,7 @@ test "a well taught kit feeds itself through a trial, and goes home" {
   expect tab.texts(css(".trial-count")) == ["9 unaided catches · 8 needed"]
   expect tab.texts(css(".ending *")) == ["Itri goes home", "Released on night 5"]
 
-  tab.double_click("Rescue another kit")
+  for label in ["Rescue another kit", "Take a new kit"] { tab.double_click(label) }
   expect news(tab).starts_with("Tiziri is an orphan") and tab.count(css(".ending")) == 0
 }
 
