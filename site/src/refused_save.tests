@@ -1,6 +1,6 @@
 import json
-import test_tabs { BrowserTab, role }
-import ./helpers { news, open_game }
+import test_tabs { BrowserTab, role, wait }
+import ./helpers { news, open_game, tally }
 import ./rules/game { Game }
 
 with test_tabs
@@ -45,4 +45,106 @@ test "an earlier build's save is refused in the same way" {
   tab = open_game()
   reload_with(tab, none, "nonsense")
   expect news(tab).starts_with("Itri is an orphan") and alerts(tab) == [message]
+}
+
+fn expect_new_kit(tab: BrowserTab, name: Str, has_message: Bool) {
+  expect news(tab).starts_with("{name} is an orphan")
+  expect alerts(tab) == if has_message { [message] } else { [] }
+}
+
+test "the newest save that's there decides, and the message shows exactly if that's refused" {
+  set_time_limit(120s)
+  anzar = json.encode(Game(4))
+  cases: List<(Text?, Text?, Text, Bool)> = [
+    (none, none, "Itri", false),
+    (none, tiziri(), "Tiziri", false),
+    (none, "nonsense", "Itri", true),
+    (anzar, none, "Anzar", false),
+    (anzar, tiziri(), "Anzar", false),
+    (anzar, "nonsense", "Anzar", false),
+    ("nonsense", none, "Itri", true),
+    ("nonsense", tiziri(), "Itri", true),
+    ("nonsense", "nonsense", "Itri", true),
+  ]
+
+  tab = open_game()
+  for (newer, earlier, name, has_message) in cases {
+    reload_with(tab, newer, earlier)
+    expect_new_kit(tab, name, has_message)
+    expect tab.stored(:unsent, "fennec") == newer and tab.stored(:local, "fennec") == earlier
+  }
+}
+
+test "the message shows whatever is wrong with the save" {
+  set_time_limit(120s)
+  damaged: List<Text> = [
+    "",
+    "null",
+    `{}`,
+    tiziri().first_bytes(500),
+    tiziri().replace(`"belly":2`, `"belly":4`),
+    tiziri().replace(`"doubt":140`, `"doubt":-1`),
+    tiziri().replace(`"west":60`, `"west":151`),
+    "[".repeat(100_000),
+  ]
+
+  tab = open_game()
+  for text in damaged {
+    reload_with(tab, text, tiziri())
+    expect_new_kit(tab, "Itri", true)
+  }
+}
+
+// The new kit is the very game that the earlier build left, which mustn't pass for no change.
+test "a move or a new kit in either tab ends the message for good" {
+  set_time_limit(120s)
+  (newer, earlier) = each((some("nonsense"), tiziri()), (none, "nonsense"))
+  takes_new_kit = each(false, true)
+  tab = open_game()
+  reload_with(tab, newer, earlier)
+  other = open_game()
+  expect alerts(other) == [message]
+  labels: List<Text> = if takes_new_kit {
+    ["Diary", "Start over", "Take a new kit"]
+  } else {
+    ["Hand-feed"]
+  }
+
+  for label in labels { tab.click(label) }
+  wait(400ms)
+  expect alerts(tab).is_empty() and alerts(other).is_empty()
+  other.reload()
+  expect alerts(other).is_empty()
+  expect news(other).starts_with(if takes_new_kit { "Tiziri is an orphan" } else { "Itri takes" })
+}
+
+test "a save that goes bad under an open tab isn't written over before the message shows" {
+  set_time_limit(120s)
+  saves: List<(Text?, Text?)> = [(none, none), (none, tiziri()), (tiziri(), none)]
+  tab = open_game()
+  for (newer, earlier) in saves {
+    for is_heard in [true, false] {
+      reload_with(tab, newer, earlier)
+      tab.store(:unsent, "fennec", "nonsense", is_heard: is_heard)
+      if not is_heard { tab.click("Hand-feed") }
+      expect_new_kit(tab, "Itri", true)
+      expect tab.stored(:unsent, "fennec") == some("nonsense")
+    }
+  }
+}
+
+test "an earlier build's save isn't hidden by a tab that hasn't heard of it" {
+  tab = open_game()
+  tab.store(:local, "fennec", tiziri(), is_heard: false)
+  tab.click("Hand-feed")
+  expect_new_kit(tab, "Tiziri", false)
+}
+
+test "the new game goes on when it can't be saved either" {
+  set_time_limit(120s)
+  tab = open_game()
+  reload_with(tab, "nonsense", tiziri())
+  tab.set_storage_full(true)
+  tab.click("Hand-feed")
+  expect tally(tab) == [0, 0, 1, 5] and not alerts(tab).has(message)
 }
