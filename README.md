@@ -32,7 +32,7 @@ The proofs stop there, and say nothing of what's drawn. The compiler also checks
 
 These are checked at run time:
 
-- A save is checked as it's loaded. One that can't be read, has too many turns tonight or has a number outside its limits gives a new game. One that was edited by hand and keeps to those limits is believed.
+- A save is checked as it's loaded. One that can't be read, has too many turns tonight or has a number outside its limits gives a new game with Itri. The page then says "Your saved game couldn't be read, so this is a new one.", to a screen reader too, until a move is made or a new kit is taken in any tab. Until then the refused save is left as it is. One that was edited by hand and keeps to those limits is believed.
 - A new kit's map is checked against the same limits.
 
 These are only tested:
@@ -57,6 +57,8 @@ That a save outlasts a browser's crash was only tried by hand, and a test checks
 - The gold is worked out for a fed kit with no noise, so a beetle near its edge may go either way, and about one in a hundred is missed even well inside. An unsure kit creeps closer before it digs. So the gold can reach a little farther for a deeper, fainter beetle, and can draw in a little when a lesson makes the kit bolder.
 - Luck is fixed by the kit and the night, and a move is saved as it's made, so a reload changes nothing. Everyone starts with the same kit, Itri.
 - If another tab goes on to a later night or a new kit while this one is asking whether to end the old one, a yes does nothing. A tab that has missed another's save catches up at its next move, in place of making it.
+- An earlier build's save counts only when there's no newer one, readable or not.
+- A tab that had read a save before it went bad keeps that kit, with no message, and saves it again at its next move.
 - The ears stop at an adult's 150 mm, by night 19 at the latest.
 - A new kit starts with Shallow chosen, in every tab that shows it. Otherwise a tab keeps its choice of depth until it's reloaded, from night to night too.
 - Only one kit's diary is kept. So Start over asks first, and so does rescuing another kit after a release. A double click or a held key doesn't answer the question that it opened.
@@ -67,4 +69,4 @@ That a save outlasts a browser's crash was only tried by hand, and a test checks
 - site/src/play.stet holds the game, and plays each move out as a series of acts.
 - site/src/scene paints the canvas, and site/src/notebook draws the panels beside it.
 
-The page uses Stet's look, icons, dialogs, shortcuts and data table. It leaves out toasts, since the line under the picture already gives the news and has to stay until the next move. It leaves out tooltips, since they belong to an element, and the tag that describes a lesson follows a point on the canvas.
+The page uses Stet's look, icons, dialogs, shortcuts and data table. It leaves out toasts, since the news under the picture and the message about a refused save both have to stay until the next move, and then go. It leaves out tooltips, since they belong to an element, and the tag that describes a lesson follows a point on the canvas.

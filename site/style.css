@@ -64,6 +64,20 @@ canvas:focus-visible { outline: 2px solid var(--gold); outline-offset: -7px }
   pointer-events: none;
 }
 
+/* It lies over the sky, so that the sand doesn't move under the pointer when it goes. */
+.refused-save {
+  position: absolute;
+  inset: 84px 12px auto;
+  width: fit-content;
+  margin: 0 auto;
+  padding: 6px 14px;
+  border: 1px solid var(--rose);
+  border-radius: 8px;
+  background: var(--night);
+  text-align: center;
+  pointer-events: none;
+}
+
 .controls { display: grid; gap: 10px; padding: 14px 20px 16px }
 .caption { display: grid; align-content: start; gap: 2px; margin: 0; min-height: 3.2rem; max-width: none }
 .caption strong { font: 600 1.3rem/1.25 var(--font-heading) }
@@ -211,6 +225,7 @@ dialog.leaf { width: min(44rem, 100vw - 24px); max-width: none }
   .beetles svg { width: 13px; height: 13px }
   .belly { font-size: 0.7rem }
   .belly i { width: 8px }
+  .refused-save { top: 4px; padding: 3px 8px; font-size: 0.8rem; line-height: 1.3 }
   .controls { padding-inline: 12px }
   .caption { min-height: 5.6rem }
   .caption strong { font-size: 1.1rem }

@@ -24,6 +24,11 @@ view Page() {
       <div class="stage">
         <Stage key={play.shown.kit_number}/>
         <Scoreboard/>
+        if play.is_save_refused {
+          <p class="refused-save" role="alert">
+            "Your saved game couldn't be read, so this is a new one."
+          </p>
+        }
       </div>
       <Controls/>
     </section>

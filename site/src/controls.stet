@@ -7,7 +7,8 @@ import ./narration
 import ./play
 import ./rules/ground { Depth }
 
-live caption = narration.caption(play.shown, play.skill, aim.depth, play.act, play.latest_hunt, play.listen)
+live caption =
+  narration.caption(play.shown, play.skill, aim.depth, play.act, play.latest_hunt, play.listen)
 
 action end_night() {
   skip if running

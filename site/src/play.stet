@@ -9,13 +9,23 @@ import ./rules/survey { Survey }
 
 const first_kit = 2
 
-// Earlier builds saved the game here. It's only read, and counts until the first move is saved.
+// Earlier builds saved the game here. It's only read, and counts only while there's no newer save.
 live earlier_save = storage.slot("fennec", Game(first_kit))
 
 // A move is saved as soon as it's made, so leaving in the middle of a hunt changes nothing. This
 // area outlasts a crash too.
 live saved =
-  storage.slot("fennec", @earlier_save.value, area: :unsent, on.outside_change: follow_other_tab())
+  storage.slot("fennec", Game(first_kit), area: :unsent, on.outside_change: follow_other_tab())
+
+// A slot keeps the game that it last read or was given, even while its text is unreadable.
+live found: Game? = if @saved.is_unreadable {
+  @saved.found
+} else {
+  @saved.found else @earlier_save.found
+}
+
+live current = @found else Game(first_kit)
+pub live is_save_refused = @found is none and (@saved.is_unreadable or @earlier_save.is_unreadable)
 
 var before_move: Game? = none
 
@@ -31,15 +41,15 @@ pub var finished_hunts = List<Hunt>()
 pub var latest_hunt: Hunt? = none
 var listens_shown = 0
 
-pub live shown = @before_move else @saved.value
+pub live shown = @before_move else @current
 pub live skill = Survey(@shown)
 pub live listen: Listen? = @latest_hunt?.listens.get(@listens_shown - 1)
 
-pub fn allows(move: Move) -> Bool { @before_move is none and @saved.value.allows(move) }
+pub fn allows(move: Move) -> Bool { @before_move is none and @current.allows(move) }
 
 pub fn make(move: Move) {
   if not allows(move) { return }
-  before = @saved.value
+  before = @current
   var after = copy before
   hunted = after.play(move)
   if not save(after) { return }
@@ -60,30 +70,29 @@ pub action offer_new_kit(question: Text, detail: Text) {
   skip if running
 
   asked_about = @shown.kit_number
-  if await dialog.confirm(question, detail: detail, accept: "Take a new kit", is_destructive: true) {
+  if await dialog.confirm(
+    question,
+    detail: detail,
+    accept: "Take a new kit",
+    is_destructive: true,
+  ) {
     // Another tab may have taken a new kit while the question was open.
     if @shown.kit_number == asked_about { rescue_another() }
   }
 }
 
 fn rescue_another() {
-  if save(Game(@saved.value.kit_number +% 1)) { drop_the_show() }
+  if save(Game(@current.kit_number +% 1)) { drop_the_show() }
 }
 
-type FellBehind {}
-
-// If another tab has saved a game that this one hasn't heard of, this takes that game instead, and
-// returns false.
+// If the save has changed since this tab last heard of it, this catches up instead, and returns
+// false.
 fn save(next: Game) -> Bool {
-  seen = @saved.value
-  @saved.change(newest => {
-    if newest != seen { fail FellBehind {} }
-    newest = next
-  }) catch FellBehind(_) {
-    @saved.read_again()
-    return false
-  }
-
+  seen = (@current, @is_save_refused)
+  @earlier_save.read_again()
+  @saved.read_again()
+  if (@current, @is_save_refused) != seen { return false }
+  @saved.set(next)
   true
 }
 

@@ -118,17 +118,31 @@ test "a move or a new kit in either tab ends the message for good" {
   expect news(other).starts_with(if takes_new_kit { "Tiziri is an orphan" } else { "Itri takes" })
 }
 
-test "a save that goes bad under an open tab isn't written over before the message shows" {
+test "a bad save that turns up under an open tab isn't written over before the message shows" {
   set_time_limit(120s)
-  saves: List<(Text?, Text?)> = [(none, none), (none, tiziri()), (tiziri(), none)]
   tab = open_game()
-  for (newer, earlier) in saves {
+  for earlier in [none, some(tiziri())] {
     for is_heard in [true, false] {
-      reload_with(tab, newer, earlier)
+      reload_with(tab, none, earlier)
       tab.store(:unsent, "fennec", "nonsense", is_heard: is_heard)
       if not is_heard { tab.click("Hand-feed") }
       expect_new_kit(tab, "Itri", true)
       expect tab.stored(:unsent, "fennec") == some("nonsense")
+    }
+  }
+}
+
+test "a tab that read a save before it went bad keeps that kit, and saves it at its next move" {
+  set_time_limit(120s)
+  tab = open_game()
+  for is_newer in [true, false] {
+    for is_heard in [true, false] {
+      if is_newer { reload_with(tab, tiziri(), none) } else { reload_with(tab, none, tiziri()) }
+      tab.store(if is_newer { :unsent } else { :local }, "fennec", "nonsense", is_heard: is_heard)
+      expect_new_kit(tab, "Tiziri", false)
+      tab.click("Hand-feed")
+      tab.reload()
+      expect news(tab) == "Tiziri takes the beetle from your fingers." and alerts(tab).is_empty()
     }
   }
 }
