@@ -104,3 +104,15 @@ test "a yes does nothing once another tab has rescued another kit" {
     expect either.is_visible("Night 1 · Practice") and tally(either) == [0, 0, 1, 5]
   }
 }
+
+test "a yes about one Itri can't give away the next, who came with a refused save" {
+  set_time_limit(120s)
+  tab = open_game(saved: released_itri())
+  tab.click("Rescue another kit")
+  tab.store(:unsent, "fennec", "nonsense")
+  other = open_game()
+  other.click("Hand-feed")
+  wait(400ms)
+  tab.click("Take a new kit")
+  expect news(tab) == "Itri takes the beetle from your fingers."
+}
