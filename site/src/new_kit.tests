@@ -28,8 +28,8 @@ test "the depth stays from night to night, and a new kit starts on Shallow in ev
   }
 }
 
-fn in_practice(kit_number: Int, night: Int) -> Game {
-  var played = Keeper.doting.game_at_dusk(kit_number, night)
+fn in_practice(kit_number: Int, night: Int, keeper: Keeper = :doting) -> Game {
+  var played = keeper.game_at_dusk(kit_number, night)
   _ = played.play(:begin(:practice))
   played
 }
@@ -40,6 +40,8 @@ fn later_saves() -> List<(Text, Bool)> {
     (json.encode(in_practice(2, 4)), false),
     (json.encode(in_practice(3, 1)), true),
     (json.encode(in_practice(10, 2)), true),
+    (json.encode(in_practice(2, 1)), true),
+    (json.encode(in_practice(2, 2, keeper: :timid)), true),
   ]
 }
 
@@ -52,6 +54,19 @@ test "however a tab comes to a later game, Shallow is chosen exactly if it's ano
   tab.store(:unsent, "fennec", later, is_heard: is_heard)
   if not is_heard { tab.click("Hand-feed") }
   expect chosen_depth(tab) == if is_another_kit { "Shallow" } else { "Middling" }
+}
+
+test "a yes counts only for the kit, and the night, that it was asked about" {
+  set_time_limit(120s)
+  (later, is_another_kit) = later_saves()[each(0..later_saves().size)]
+  is_starting_over = each(true, false)
+  tab = open_game(saved: in_practice(2, 2))
+  labels: List<Text> = if is_starting_over { ["Diary", "Start over"] } else { ["Sleep until dusk"] }
+  for label in labels { tab.click(label) }
+  tab.store(:unsent, "fennec", later)
+  tab.click(if is_starting_over { "Take a new kit" } else { "End the night" })
+  expected = if is_starting_over and not is_another_kit { json.encode(Game(3)) } else { later }
+  expect tab.stored(:unsent, "fennec") == some(expected)
 }
 
 fn released_itri() -> Game { Keeper.careful.game_at_dusk(2, 9) }
