@@ -56,7 +56,7 @@ That a save outlasts a browser's crash was only tried by hand, and a test checks
 - A trial has to be seen through, and its finds teach like any others. Failing one only costs the night.
 - The gold is worked out for a fed kit with no noise, so a beetle near its edge may go either way, and about one in a hundred is missed even well inside. An unsure kit creeps closer before it digs. So the gold can reach a little farther for a deeper, fainter beetle, and can draw in a little when a lesson makes the kit bolder.
 - Luck is fixed by the kit and the night, and a move is saved as it's made, so a reload changes nothing. Everyone starts with the same kit, Itri.
-- If another tab goes on to a later night or a new kit while this one is asking whether to end the old one, a yes does nothing. A tab that has missed another's save catches up at its next move, in place of making it.
+- If another tab goes on to a later night or a new kit while this one is asking whether to end the old one, a yes does nothing. A kit is told by its diary as well as its number, so the Itri of a new game is a new kit too. A tab that has missed another's save catches up at its next move, in place of making it.
 - An earlier build's save counts only when there's no newer one, readable or not.
 - A tab that had read a save before it went bad keeps that kit, with no message, and saves it again at its next move.
 - The ears stop at an adult's 150 mm, by night 19 at the latest.

@@ -24,7 +24,7 @@ pub live preview: Beetle? = if play.act == :react { none } else { @beetle }
 pub fn choose(chosen: Depth) { @depth = chosen }
 
 task start_each_kit_shallow {
-  restart on play.shown.kit_number
+  restart on play.kit_changes
 
   @depth = :shallow
 }

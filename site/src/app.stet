@@ -22,7 +22,7 @@ view Page() {
   <main class="dark" on.keydown={toolbar.press_key(event)}>
     <section class="theater">
       <div class="stage">
-        <Stage key={play.shown.kit_number}/>
+        <Stage key={play.kit_changes}/>
         <Scoreboard/>
         if play.is_save_refused {
           <p class="refused-save" role="alert">

@@ -13,7 +13,7 @@ live caption =
 action end_night() {
   skip if running
 
-  asked_about = (play.shown.kit_number, play.shown.night_number())
+  asked_about = (play.kit_changes, play.shown.night_number())
   left = play.shown.tonight.beetles_left()
   if left > 0 {
     detail =
@@ -24,7 +24,7 @@ action end_night() {
   }
 
   // Another tab may have gone on to a later night while the question was open.
-  if (play.shown.kit_number, play.shown.night_number()) == asked_about { play.make(:sleep) }
+  if (play.kit_changes, play.shown.night_number()) == asked_about { play.make(:sleep) }
 }
 
 fn offer_rescue() {

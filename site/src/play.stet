@@ -27,6 +27,17 @@ live found: Game? = if @saved.is_unreadable {
 live current = @found else Game(first_kit)
 pub live is_save_refused = @found is none and (@saved.is_unreadable or @earlier_save.is_unreadable)
 
+// This goes up whenever the tab comes to another kit, whichever tab took it.
+pub var kit_changes = 0
+var last_seen = @current
+
+task notice_another_kit {
+  restart on @current
+
+  if not @current.goes_on_from(@last_seen) { @kit_changes += 1 }
+  @last_seen = @current
+}
+
 var before_move: Game? = none
 
 // Only the tab that moved last runs a trial, or two would race each other through it.
@@ -69,7 +80,7 @@ pub fn toggle_hurry() { @is_hurried = not @is_hurried }
 pub action offer_new_kit(question: Text, detail: Text) {
   skip if running
 
-  asked_about = @shown.kit_number
+  asked_about = @kit_changes
   if await dialog.confirm(
     question,
     detail: detail,
@@ -77,7 +88,7 @@ pub action offer_new_kit(question: Text, detail: Text) {
     is_destructive: true,
   ) {
     // Another tab may have taken a new kit while the question was open.
-    if @shown.kit_number == asked_about { rescue_another() }
+    if @kit_changes == asked_about { rescue_another() }
   }
 }
 

@@ -60,6 +60,24 @@ pub fn Game.new(kit_number: Int) -> Game {
 
 pub fn Game.night_number(self) -> Int { @past.size + 1 }
 
+// Whether this is the same kit as `earlier`, then or later. Its number alone can't say, since
+// every new game begins with the same one, so its diary has to go on from the earlier one too.
+pub fn Game.goes_on_from(self, earlier: Game) -> Bool {
+  same_night = @past.get(earlier.past.size) else @tonight
+  @kit_number == earlier.kit_number
+    and @past.starts_with(earlier.past)
+    and (earlier.tonight.plan is none or same_night.plan == earlier.tonight.plan)
+    and same_night.turns.starts_with(earlier.tonight.turns)
+}
+
+// Every move keeps the record, so no number of them makes a kit pass for another.
+pub proof fn stays_the_same_kit(first: Game, before: Game, after: Game) {
+  claim first.goes_on_from(first)
+  claim if before.goes_on_from(first) and keeps_the_record(before, after) {
+    after.goes_on_from(first) == (after.kit_number == before.kit_number)
+  }
+}
+
 pub fn Game.stage(self) -> Stage {
   spec is_whole_trial = @tonight.plan == some(:trial) and @tonight.turns.size == 10
   claim (result == :released) == (is_whole_trial and @tonight.catches() >= 8)

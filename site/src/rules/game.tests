@@ -181,3 +181,19 @@ test "any moves can be tried, and every hunt is written down" (kit_number: Int, 
 
   expect (game.past + [game.tonight]).sum(each => each.catches() + each.misses()) == hunts
 }
+
+fn itri_after(moves: [Move]) -> Game {
+  var played = Game(2)
+  for move in moves { _ = played.play(move) }
+  played
+}
+
+test "a kit of the same number is another kit if its diary differs" {
+  earlier = itri_after([:sleep, :begin(:practice), :hand_feed])
+  expect itri_after([:sleep, :begin(:practice), :hand_feed, :sleep]).goes_on_from(earlier)
+
+  expect not itri_after([]).goes_on_from(earlier)
+  expect not itri_after([:sleep, :begin(:practice), :sleep]).goes_on_from(earlier)
+  expect not itri_after([:sleep, :begin(:trial), :hand_feed]).goes_on_from(earlier)
+  expect not itri_after([:hand_feed, :sleep, :begin(:practice), :hand_feed]).goes_on_from(earlier)
+}
