@@ -41,6 +41,18 @@ test "nothing is cut off while aiming, at any width" {
   }
 }
 
+test "the message about a refused save is in the frame, and clear of the scoreboard" {
+  set_time_limit(120s)
+  tab = open_game()
+  tab.store(:unsent, "fennec", "nonsense")
+  for width in widths {
+    tab.resize(width, 740)
+    message = tab.bounding_box(css(".refused-save"))
+    expect is_all_in_frame(tab)
+    expect not tab.bounding_boxes(css(".scoreboard > *")).any(part => part.overlaps(message))
+  }
+}
+
 test "nothing is cut off at dusk, in a trial or after it, at any width" {
   set_time_limit(120s)
   (keeper, night) = each((Keeper.doting, 2), (Keeper.careful, 7))
