@@ -24,8 +24,8 @@ These are proved, for every move on every night:
 - **A trial is seen through, with no help but feeding.** A night's plan is chosen only at dusk, and never changes. Nothing can be buried in a trial, and no move leaves one before its tenth beetle. Each hunt or meal uses up one beetle and is written down, and no move alters what's written.
 - **Release depends on the exact count of unaided catches.** A night's count starts afresh after each sleep, and goes up by one for a find, and for nothing else. The kit is released exactly when a trial ends with a count of eight or more. A beetle that you buried never counts toward that, and hand-feeding never releases a kit that has fewer.
 - **The reach that the gold is drawn from is true.** For every 5° and each depth, a fed kit with no noise finds the beetle at every 10 cm up to its reach, and misses the next one in the pit.
-- **The advice says when there's no gold.** Between hunts on a practice night, if the reach at the chosen depth gets into the pit at no bearing, the advice is "There's no gold at this depth yet.", and suggests a shallower beetle unless Shallow is chosen. That's while there's a beetle left and the kit can hunt, since sleep and hand-feeding come first.
-- **No new kit is taken without a yes,** by Start over, Rescue another kit or any other control. That the yes was about that very kit is only tested.
+- **The advice says when there's no gold.** Between hunts on a practice night, if the reach at the chosen depth gets into the pit at no bearing, the advice is "There's no gold at this depth yet.", and suggests a shallower beetle unless Shallow is chosen. That's while there's a beetle left and the kit can hunt.
+- **No control takes a new kit without a yes,** whether it's Start over, Rescue another kit or one that's added later. That the yes was about that very kit is only tested, and so is the message when a save is refused.
 - **There's always a move to make** until the kit is released, and none afterward. Neither a move nor working out the reach can panic, whatever save was loaded.
 
 The proofs stop there, and say nothing of what's drawn. The compiler also checks that one function writes the save, and only to make a move or to take a new kit.
@@ -43,14 +43,14 @@ These are only tested:
 - That a day's growth does throw a true map off. The proof only says that it's slight.
 - That an untaught map is wrong all over the pit, and that the ear on the side it leans to never falls behind the other.
 - That the game can be won. A simulated keeper who works at the gold's edge releases each of eight kits within a week, and five lazier keepers do worse.
-- That the advice never denies gold that's there, and that the page gives it for the chosen depth.
-- The page: its figures, readiness, the gold, the fan and the holes, the pointer, touch and keys, saving, two tabs at once, and windows from 320 pixels wide.
+- That the advice never denies gold that's there, that the page gives it for the chosen depth, and that the advice to hand-feed an empty kit, or to sleep after the last beetle, comes first.
+- The page: its figures, readiness, the gold, the fan and the holes, the pointer, touch and keys, saving, which save counts and the message about a refused one, the questions, the choice of depth, two tabs at once, and windows from 320 pixels wide.
 
-That a save outlasts a browser's crash was only tried by hand, and a test checks just where it's kept. Sound is only tested not to break the page, and nobody has listened to it.
+That a save outlasts a browser's crash was only tried by hand, and a test checks just where it's kept. The message about a refused save is marked as an alert, and no screen reader has been tried on it. Sound is only tested not to break the page, and nobody has listened to it.
 
 ## Where the brief was silent
 
-- "The exact count" is read as a threshold that's counted exactly, so nine or ten catches release the kit too.
+- "The exact count" is read as a threshold that's counted exactly, so eight or more unaided catches release the kit, whatever the other beetles were.
 - Bearing and depth are learned, from the lag and the difference in loudness between the ears. The kit knows distance from birth, and can feel how far apart its ears stand, which is how a find teaches it about the directions to each side. This is a game's model, and not a zoologist's.
 - The kit wakes with two thirds of a bellyful. A catch adds a third, and any other hunt costs one. At one third it hears worse, and when it's empty it has to be hand-fed, which uses one of the night's beetles, even in a trial.
 - A trial has to be seen through, and its finds teach like any others. Failing one only costs the night.
@@ -59,14 +59,14 @@ That a save outlasts a browser's crash was only tried by hand, and a test checks
 - If another tab goes on to a later night or a new kit while this one is asking whether to end the old one, a yes does nothing. A kit is told by its diary as well as its number, so the Itri of a new game is a new kit too. A tab that has missed another's save catches up at its next move, in place of making it.
 - An earlier build's save counts only when there's no newer one, readable or not.
 - A tab that had read a save before it went bad keeps that kit, with no message, and saves it again at its next move.
-- The ears stop at an adult's 150 mm, by night 19 at the latest.
+- The ears stop at an adult's 150 mm, by night 19 at the latest. Both may grow 7 mm in one sleep.
 - A new kit starts with Shallow chosen, in every tab that shows it. Otherwise a tab keeps its choice of depth until it's reloaded, from night to night too.
 - Only one kit's diary is kept. So Start over asks first, and so does rescuing another kit after a release. A double click or a held key doesn't answer the question that it opened.
 
 ## The code
 
 - site/src/rules has the rules and their claims, with no vars or views. Begin with game.stet.
-- site/src/play.stet holds the game, and plays each move out as a series of acts.
+- site/src/play.stet holds the game and its save, and plays each move out as a series of acts.
 - site/src/scene paints the canvas, and site/src/notebook draws the panels beside it.
 
 The page uses Stet's look, icons, dialogs, shortcuts and data table. It leaves out toasts, since the news under the picture and the message about a refused save both have to stay until the next move, and then go. It leaves out tooltips, since they belong to an element, and the tag that describes a lesson follows a point on the canvas.
