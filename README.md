@@ -10,6 +10,16 @@ Choose a depth, and press the sand to bury a beetle. A fan shows where the kit t
 
 It's written in Stet, whose pages are experimental. It has only been tried in Chromium.
 
+## Weighing a lesson or a trial
+
+- **A lesson.** Aiming a beetle that you could bury gives the chance of a find, which is the share of all possible luck with which the kit, as hungry as it is, finds it. It also gives the notebook's readiness and error as they'd be after a find with no noise, and a dashed line where the gold's edge would then be.
+- **Tomorrow.** Until the kit is released, the notebook gives the least and the most readiness that today's map could have after a sleep. That's over every day's growth: 7 to 9 mm on the side that the kit leans to, and 5 to 7 on the other, stopping at 150.
+- **A trial.** At dusk the page gives the chance of going home, which is the share of all possible trials that the kit would pass, learning from its finds, going hungry from its misses, and hand-fed only when it's empty. "Hold the trial" is recommended exactly when that figure is 50% or more.
+- **The two chances are estimates,** in whole percents: within 5 points of the truth for a lesson, and within 10 for a trial. The other figures are exact.
+- **Forecasts never know the luck to come,** and weighing makes no move and writes no save.
+- **A finger only aims.** A tap in the pit sets the aim, and "Bury here" buries that beetle, once. A tap outside the pit clears the aim, and so does any move or new kit, in any tab. A tap does nothing when you can't bury.
+- **The picture.** On a phone nothing covers the pit. Its labels are at least 10 pixels high, and where there's no gold it has no edge, solid or dashed.
+
 ## The rules
 
 These are proved, for every move on every night:
