@@ -1,6 +1,8 @@
 // Where the keeper is about to bury a beetle.
 import ./play
+import ./rules/forecast
 import ./rules/ground { Beetle, Depth }
+import ./rules/survey { Survey }
 import ./scene/geometry { Point, at }
 
 pub var depth = Depth.shallow
@@ -20,6 +22,19 @@ pub live beetle: Beetle? = if @under_pointer is some(it) and play.allows(:bury(i
 
 // The pointer is often still where the kit has just dug, and mustn't hide how that went.
 pub live preview: Beetle? = if play.act == :react { none } else { @beetle }
+
+pub data Lesson { beetle: Beetle, chance: Int, if_found: Survey }
+
+pub live lesson: Lesson? = if @preview is some(aimed) {
+  kit = play.shown.kit()
+  Lesson {
+    beetle: aimed,
+    chance: forecast.chance_of_find(kit, aimed),
+    if_found: forecast.if_found(kit, aimed),
+  }
+} else {
+  none
+}
 
 pub fn choose(chosen: Depth) { @depth = chosen }
 

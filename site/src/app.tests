@@ -55,7 +55,12 @@ test "aiming tells what a find there would teach" {
   tab = open_game()
   aim_at(tab, -30.0, 310.0)
   tag = tab.texts(css(".lesson-tag *"))
-  expect tag == ["30° west, 3.0 m", "A find corrects aim 80%, depth 8%"]
+  expect tag == [
+    "30° west, 3.0 m",
+    "A find corrects aim 80%, depth 8%",
+    "Chance of a find: 0%",
+    "If found: 16% ready, 12.8° off",
+  ]
   tab.hover(css(".caption"))
   expect tab.count(css(".lesson-tag")) == 0
 }

@@ -68,3 +68,17 @@ pub fn tally(tab: BrowserTab) -> List<Int> {
     label => tab.count(css("li[aria-label='{label}']"))
   )
 }
+
+// The number in the one text that reads like "Chance of a find: 77%".
+pub fn percent_after(tab: BrowserTab, words: Str) -> Int {
+  texts = tab.texts(css(".forecast")).filter(text => text.starts_with(words))
+  [text] = texts else panic("{texts.size} forecasts begin with {words}")
+  text.strip_prefix(words)?.strip_suffix("%")?.to_int() else panic("no percentage in {text}")
+}
+
+pub fn chance_of_find(tab: BrowserTab) -> Int { percent_after(tab, "Chance of a find: ") }
+
+// A lesson's chance may be 5 points from the truth.
+pub fn shows_lesson(tab: BrowserTab, chance: Int, if_found: Str) -> Bool {
+  (chance_of_find(tab) - chance).abs() <= 5 and tab.is_visible("If found: {if_found}")
+}

@@ -1,9 +1,8 @@
 // The canvas, and the loop that paints it.
 import browser
-import ./aim
+import ./aim { Lesson }
 import ./narration
 import ./play
-import ./rules/ground { Beetle }
 import ./rules/inner_map { aim_lesson, depth_lesson }
 import ./scene/frame { Frame }
 import ./scene/geometry { height, width }
@@ -71,7 +70,10 @@ pub view Stage() {
     on.click={aim.press(event)}
     on.keydown={aim.press_key(event)}
   ></canvas>
-  if aim.preview is some(beetle) { <LessonTag beetle={beetle}/> }
+  // A screen reader may not announce a status that appears along with its text, so this one stays.
+  <div class="lesson" role="status">
+    if aim.lesson is some(lesson) { <LessonTag lesson={lesson}/> }
+  </div>
   if play.shown.stage() == :released and play.act == :rest {
     <hgroup class="ending">
       <h2>"{narration.name_of(play.shown)} goes home"</h2>
@@ -80,7 +82,8 @@ pub view Stage() {
   }
 }
 
-view LessonTag(beetle: Beetle) {
+view LessonTag(lesson: Lesson) {
+  (beetle, after) = (lesson.beetle, lesson.if_found)
   point = geometry.point_of(beetle.spot())
 
   // The tag is drawn back by the same share of its own width, which keeps it inside the picture.
@@ -88,7 +91,6 @@ view LessonTag(beetle: Beetle) {
 
   <p
     class="lesson-tag"
-    role="status"
     style.left="{percent_across}%"
     style.transform="translateX({-percent_across}%)"
     style.top="{point.y * 100.0 / height}%"
@@ -96,6 +98,10 @@ view LessonTag(beetle: Beetle) {
     <b>"{narration.direction(beetle.bearing)}, {(F64(beetle.distance) / 100.0).to_fixed(1)} m"</b>
     <span>
       "A find corrects aim {aim_lesson(beetle.distance)}%, depth {depth_lesson(beetle.depth)}%"
+    </span>
+    <span class="forecast">"Chance of a find: {lesson.chance}%"</span>
+    <span class="forecast">
+      "If found: {after.readiness()}% ready, {after.mean_error().to_fixed(1)}° off"
     </span>
   </p>
 }

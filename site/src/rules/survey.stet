@@ -42,7 +42,7 @@ spec fn is_ray_of(kit: Kit, bearing: Int, ray: Ray) -> Bool {
     and every depth: Depth { ray.reach(depth) == reach(kit, ray.bearing, depth) }
 }
 
-fn Survey.of_kit(kit: Kit) -> Survey {
+pub fn Survey.of_kit(kit: Kit) -> Survey {
   var rays = List<Ray>()
   for bearing in -widest_bearing..=widest_bearing by bearing_step {
     rays.push(Ray {

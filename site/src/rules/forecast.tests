@@ -1,0 +1,85 @@
+import random
+import ./ears { Ears }
+import ./game { Game }
+import ./ground { Depth }
+import ./hunt { no_noise }
+import ./keepers { Keeper }
+
+fn ahead(distance: Int, depth: Depth = :shallow) -> Beetle {
+  Beetle { bearing: 0, distance, depth }
+}
+
+// The true share of all luck that finds a beetle, from this rustle on. A rustle's lag matters only
+// for the bearing that it gives, and its gap only if the kit then digs, so every luck is counted.
+fn true_share(kit: Kit, beetle: Beetle, luck_so_far: Luck = no_noise, rustle: Int = 0) -> F64 {
+  var luck = copy luck_so_far, share_by_bearing = Map<Int, F64>(), total = 0.0
+  for lag in -100..=100 {
+    luck[rustle] = Noise { lag }
+    listens = kit.hunt(beetle, luck).listens
+    bearing = listens[rustle].guess.bearing
+    share = share_by_bearing.get(bearing)
+      else if listens.size == rustle + 1 {
+        share_of_gaps(kit, beetle, luck, rustle)
+      } else {
+        true_share(kit, beetle, luck_so_far: luck, rustle: rustle + 1)
+      }
+
+    share_by_bearing[bearing] = share
+    total += share
+  }
+
+  total / 201.0
+}
+
+fn share_of_gaps(kit: Kit, beetle: Beetle, luck_so_far: Luck, rustle: Int) -> F64 {
+  var luck = copy luck_so_far, finds = 0
+  for gap in -100..=100 {
+    luck[rustle].gap = gap
+    if kit.hunt(beetle, luck).outcome() == :caught { finds += 1 }
+  }
+
+  F64(finds) / 201.0
+}
+
+fn is_near_the_truth(kit: Kit, beetle: Beetle) -> Bool {
+  (F64(chance_of_find(kit, beetle)) - 100.0 * true_share(kit, beetle)).abs() <= 5.0
+}
+
+test "a lesson's chance is within 5 points for any ears, hunger and beetle" (
+  kit_number: u16,
+  grown: Ears,
+  is_hungry: Bool,
+  beetle: Beetle,
+) {
+  set_time_limit(120s)
+  expect is_near_the_truth(Kit { ears: grown, map: Game(kit_number).map, is_hungry }, beetle)
+}
+
+// Most beetles are sure to be found or missed, so this tries those where luck decides.
+test "a lesson's chance is within 5 points around the gold's edge, night after night" {
+  set_time_limit(120s)
+  night = each(1..=5)
+  var rng = random.new(night)
+  played = Keeper.careful.game_at_dusk(night + 10, night)
+  rays = Survey(played).rays
+  for depth in Depth.all {
+    for ray in rng.sample(rays, 6) {
+      beetle = ground.beetle_nearest(ray.bearing, ray.reach(depth) + rng.between(-30, 30), depth)
+      expect is_near_the_truth(Kit { ..played.kit(), is_hungry: rng.chance(0.5) }, beetle)
+    }
+  }
+}
+
+test "a sure find is 100%, and a sure miss 0%" {
+  expect [120, 300].map(distance => chance_of_find(Game(2).kit(), ahead(distance))) == [100, 0]
+}
+
+test "a find at 1.5 m would take the gold from there to 1.9 m" {
+  expect Survey(Game(2)).rays[14].reach(:shallow) == 150
+  expect if_found(Game(2).kit(), ahead(150)).rays[14].reach(:shallow) == 190
+}
+
+test "hunger doesn't change what a find would teach" (kit_number: u16, beetle: Beetle) {
+  fed = Game(kit_number).kit()
+  expect if_found(Kit { ..fed, is_hungry: true }, beetle) == if_found(fed, beetle)
+}

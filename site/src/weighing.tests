@@ -1,0 +1,58 @@
+import test_tabs { css, wait }
+import ./helpers { aim_at, chance_of_find, give_lesson, news, open_game, shows_lesson }
+import ./rules/keepers { Keeper }
+
+with test_tabs
+
+test "aiming gives the chance of a find and what it would gain, and saves nothing" {
+  tab = open_game()
+  aim_at(tab, 0.0, 120.0)
+  expect shows_lesson(tab, 100, "3% ready, 16.4° off")
+  aim_at(tab, 0.0, 150.0)
+  expect shows_lesson(tab, 77, "5% ready, 16.1° off")
+  aim_at(tab, 0.0, 300.0)
+  expect shows_lesson(tab, 0, "20% ready, 14.1° off")
+
+  expect tab.texts(css(".notebook output")) == ["17.3° off", "0%"]
+  expect tab.stored_keys(:unsent).is_empty() and tab.stored_keys(:local).is_empty()
+}
+
+test "a lesson's figures follow the depth" {
+  tab = open_game()
+  aim_at(tab, 0.0, 150.0)
+  tab.press("2")
+  expect shows_lesson(tab, 66, "9% ready, 16.1° off")
+  tab.press("3")
+  expect shows_lesson(tab, 0, "9% ready, 16.1° off")
+}
+
+test "hunger lowers the chance of a find, and a meal restores the very same figure" {
+  set_time_limit(120s)
+  tab = open_game()
+  aim_at(tab, 0.0, 150.0)
+  at_first = chance_of_find(tab)
+  give_lesson(tab, 0.0, 300.0)
+  expect news(tab) == "Itri dug 44 cm wide, and learned nothing." and tab.is_visible("Hungry")
+  aim_at(tab, 0.0, 150.0)
+  expect shows_lesson(tab, 66, "5% ready, 16.1° off")
+
+  tab.press("h")
+  wait(2s)
+  expect chance_of_find(tab) == at_first
+}
+
+test "a beetle well inside the gold can still be a gamble" {
+  tab = open_game(saved: Keeper.careful.game_at_dusk(2, 4))
+  for label in ["Practice tonight", "Deep"] { tab.click(label) }
+  aim_at(tab, 0.0, 200.0)
+  expect shows_lesson(tab, 60, "40% ready, 7.3° off")
+}
+
+test "a lesson's figures come into a status that a screen reader is already watching" {
+  tab = open_game()
+  status = css(".stage [role='status']")
+  expect tab.count(css(".stage:has([role='status'])")) == 1 and not tab.has_text(status, "Chance")
+  tab.press_in(css("canvas"), "enter")
+  expect tab.has_text(status, "Chance of a find: 100%")
+  expect tab.has_text(status, "If found: 3% ready, 16.4° off")
+}
