@@ -64,7 +64,7 @@ canvas:focus-visible { outline: 2px solid var(--gold); outline-offset: -7px }
   pointer-events: none;
 }
 
-.lesson-tag .forecast { color: var(--gold) }
+main.dark .forecast { color: var(--gold) }
 
 /* It lies over the sky, so that the sand doesn't move under the pointer when it goes. */
 .refused-save {

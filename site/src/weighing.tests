@@ -1,5 +1,11 @@
+import json
 import test_tabs { css, wait }
-import ./helpers { aim_at, chance_of_find, give_lesson, news, open_game, shows_lesson }
+import ./helpers {
+  aim_at, chance_of_find, fast_forward, give_lesson, news, open_game, shows_lesson,
+}
+import ./rules/forecast
+import ./rules/game { Game }
+import ./rules/ground { Beetle }
 import ./rules/keepers { Keeper }
 
 with test_tabs
@@ -14,6 +20,7 @@ test "aiming gives the chance of a find and what it would gain, and saves nothin
   expect shows_lesson(tab, 0, "20% ready, 14.1° off")
 
   expect tab.texts(css(".notebook output")) == ["17.3° off", "0%"]
+  expect tab.is_visible("After a sleep: 0%")
   expect tab.stored_keys(:unsent).is_empty() and tab.stored_keys(:local).is_empty()
 }
 
@@ -55,4 +62,35 @@ test "a lesson's figures come into a status that a screen reader is already watc
   tab.press_in(css("canvas"), "enter")
   expect tab.has_text(status, "Chance of a find: 100%")
   expect tab.has_text(status, "If found: 3% ready, 16.4° off")
+}
+
+test "the notebook gives the range of tomorrow's readiness, and a sleep lands in it" {
+  set_time_limit(120s)
+  tab = open_game(saved: Keeper.careful.game_at_dusk(2, 4))
+  expect tab.texts(css(".readiness output")) == ["18%"]
+  expect tab.texts(css(".readiness .forecast")) == ["After a sleep: 15–27%"]
+  for label in ["Practice tonight", "Sleep until dusk", "End the night"] { tab.click(label) }
+  fast_forward(tab, 4s)
+  expect tab.texts(css(".readiness output")) == ["20%"]
+}
+
+test "tomorrow's range follows a find" {
+  tab = open_game()
+  give_lesson(tab, 10.0, 160.0)
+  var played = Game(2)
+  _ = played.play(:bury(Beetle { bearing: 10, distance: 160, depth: :shallow }))
+  outlook = forecast.after_sleep(played.tonight.ears, played.map, played.leans_west)
+  expect tab.is_visible("After a sleep: {outlook.least}–{outlook.most}%")
+}
+
+test "fully grown ears leave one figure for tomorrow" {
+  dusk = Keeper.careful.game_at_dusk(2, 4)
+  saved = json.encode(dusk).replace(json.encode(dusk.tonight.ears), `{"west":150,"east":150}`)
+  tab = open_game(saved: json.decode<Game>(saved))
+  expect tab.texts(css(".readiness output")) == ["18%"] and tab.is_visible("After a sleep: 18%")
+}
+
+test "a kit that has gone home has no tomorrow in the notebook" {
+  tab = open_game(saved: Keeper.careful.game_at_dusk(2, 9))
+  expect tab.is_visible("Itri goes home") and tab.count(css(".forecast")) == 0
 }

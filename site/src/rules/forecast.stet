@@ -1,8 +1,9 @@
 // What the keeper can work out before a move. No forecast is given the game itself, so none can
 // know the luck to come.
-import ./ears { Noise, Percent }
+import ./ears { Ears, Noise, Percent }
 import ./ground { Beetle, lookout }
 import ./hunt { Kit, Luck }
+import ./inner_map { InnerMap }
 import ./survey { Survey }
 
 // A sample of all possible luck, in which each noise has each of its 201 values five times. The
@@ -41,4 +42,24 @@ pub fn if_found(kit: Kit, beetle: Beetle) -> Survey {
   var map = kit.map
   map.learn(kit.ears, beetle, kit.ears.hear(beetle, lookout, kit.is_hungry, Noise {}))
   Survey.of_kit(Kit { ears: kit.ears, map })
+}
+
+pub data Outlook { least: Int, most: Int }
+
+// The readiness that this map could have once these ears have grown for a day.
+pub fn after_sleep(today: Ears, map: InnerMap, leans_west: Bool) -> Outlook {
+  claim never panics
+
+  // More growth isn't always worse, so every day's growth has to be tried.
+  var least = Int.max_value(), most = 0
+  for faster in 7..=9 {
+    for slower in 5..=7 {
+      grown = if leans_west { today.grown(faster, slower) } else { today.grown(slower, faster) }
+      readiness = Survey.of_kit(Kit { ears: grown, map: copy map }).readiness()
+      least = min(least, readiness)
+      most = max(most, readiness)
+    }
+  }
+
+  Outlook { least, most }
 }

@@ -1,6 +1,7 @@
+import json
 import random
 import ./ears { Ears }
-import ./game { Game }
+import ./game { Game, Move }
 import ./ground { Depth }
 import ./hunt { no_noise }
 import ./keepers { Keeper }
@@ -82,4 +83,30 @@ test "a find at 1.5 m would take the gold from there to 1.9 m" {
 test "hunger doesn't change what a find would teach" (kit_number: u16, beetle: Beetle) {
   fed = Game(kit_number).kit()
   expect if_found(Kit { ..fed, is_hungry: true }, beetle) == if_found(fed, beetle)
+}
+
+fn outlook_of(played: Game) -> Outlook {
+  after_sleep(played.tonight.ears, played.map, played.leans_west)
+}
+
+// The same game under another kit's number, which gives it other luck.
+fn renumbered(played: Game, kit_number: Int) -> Game {
+  saved = json.encode(played)
+    .replace(`"kit_number":` + "{played.kit_number},", `"kit_number":` + "{kit_number},")
+  json.decode<Game>(saved) catch _ { panic("the save can't be read") }
+}
+
+fn readiness_after_sleep(dusk: Game) -> Int {
+  var played = copy dusk
+  for move in [Move.begin(:practice), :sleep] { _ = played.play(move) }
+  Survey(played).readiness()
+}
+
+test "real sleeps reach both ends of the range, and never leave it, whichever way the kit leans" {
+  set_time_limit(120s)
+  (kit_number, night, leans_west) = each((2, 4, true), (3, 5, false))
+  dusk = Keeper.careful.game_at_dusk(kit_number, night)
+  expect dusk.leans_west == leans_west
+  slept = List.filled_by(60, number => readiness_after_sleep(renumbered(dusk, number)))
+  expect slept.min() == outlook_of(dusk).least and slept.max() == outlook_of(dusk).most
 }

@@ -15,7 +15,7 @@ pub type Belly = Int where 0 <= it <= full_belly
 
 pub type Game {
   pub readonly kit_number: Int,
-  leans_west: Bool = true,
+  pub readonly leans_west: Bool = true,
   pub readonly map: InnerMap,
   pub readonly belly: Belly,
   pub readonly past: List<Night>,
