@@ -129,6 +129,7 @@ main.dark .forecast { color: var(--gold) }
 .belly i.filled { background: currentColor }
 .scoreboard .belly.low { color: var(--rose) }
 
+#trial-chance { margin: 0 0 0 8px }
 .trial-count { margin: 0 auto 0 0; color: var(--faint) }
 .trial-count b { color: var(--gold); font-size: 1.1rem }
 
@@ -232,5 +233,6 @@ dialog.leaf { width: min(44rem, 100vw - 24px); max-width: none }
   .caption { min-height: 5.6rem }
   .caption strong { font-size: 1.1rem }
   .depths, .trial-count { width: 100% }
+  #trial-chance { width: 100%; margin: 0; text-align: center }
   .choices button { flex: 1; padding-inline: 3px }
 }

@@ -5,6 +5,7 @@ import ./rules/night { catches_for_release }
 import ./aim
 import ./narration
 import ./play
+import ./rules/forecast
 import ./rules/ground { Depth }
 
 live caption =
@@ -104,14 +105,21 @@ view SleepButton() {
 }
 
 view PlanButtons() {
-  is_ready = play.skill.is_ready()
+  live chance =
+    forecast.chance_of_release(play.shown.tonight.ears, play.shown.map, play.shown.belly)
+  is_advised = forecast.is_trial_advised(@chance)
 
-  <button class.primary={not is_ready} on.click={play.make(:begin(:practice))}>
+  <button class.primary={not is_advised} on.click={play.make(:begin(:practice))}>
     <Icon name={icons.bug}/>"Practice tonight"
   </button>
-  <button class.primary={is_ready} on.click={play.make(:begin(:trial))}>
+  <button
+    class.primary={is_advised}
+    aria-describedby="trial-chance"
+    on.click={play.make(:begin(:trial))}
+  >
     <Icon name={icons.moon_star}/>"Hold the trial"
   </button>
+  <p id="trial-chance" class="forecast">"Chance of going home tonight: {@chance}%"</p>
 }
 
 view TrialCount() {

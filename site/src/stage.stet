@@ -70,6 +70,7 @@ pub view Stage() {
     on.click={aim.press(event)}
     on.keydown={aim.press_key(event)}
   ></canvas>
+
   // A screen reader may not announce a status that appears along with its text, so this one stays.
   <div class="lesson" role="status">
     if aim.lesson is some(lesson) { <LessonTag lesson={lesson}/> }

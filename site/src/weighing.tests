@@ -1,7 +1,7 @@
 import json
-import test_tabs { css, wait }
+import test_tabs { BrowserTab, css, wait }
 import ./helpers {
-  aim_at, chance_of_find, fast_forward, give_lesson, news, open_game, shows_lesson,
+  aim_at, chance_of_find, fast_forward, give_lesson, news, open_game, percent_after, shows_lesson,
 }
 import ./rules/forecast
 import ./rules/game { Game }
@@ -93,4 +93,42 @@ test "fully grown ears leave one figure for tomorrow" {
 test "a kit that has gone home has no tomorrow in the notebook" {
   tab = open_game(saved: Keeper.careful.game_at_dusk(2, 9))
   expect tab.is_visible("Itri goes home") and tab.count(css(".forecast")) == 0
+}
+
+fn chance_of_going_home(tab: BrowserTab) -> Int {
+  percent_after(tab, "Chance of going home tonight: ")
+}
+
+test "practice is recommended for a kit that would probably fail, though the trial may be held" {
+  tab = open_game(saved: Keeper.careful.game_at_dusk(2, 4))
+  expect (chance_of_going_home(tab) - 7).abs() <= 10
+  expect tab.texts(css("button.primary")) == ["Practice tonight"]
+  tab.click("Hold the trial")
+  expect tab.is_visible("Night 4 · Trial")
+  expect tab.texts(css(".forecast")) == ["After a sleep: 15–27%"]
+}
+
+test "the trial is recommended for a kit that would probably pass, whatever its luck will be" {
+  set_time_limit(120s)
+  dusk = Keeper.careful.game_at_dusk(3, 5)
+  tab = open_game(saved: dusk)
+  expect news(tab).starts_with("Tiziri") and tab.texts(css(".readiness output")) == ["68%"]
+  expect tab.is_visible("After a sleep: 48–64%") and (chance_of_going_home(tab) - 65).abs() <= 10
+  expect tab.texts(css("button.primary")) == ["Hold the trial"]
+  expect tab.stored(:unsent, "fennec") == some(json.encode(dusk))
+
+  figures = tab.texts(css(".forecast"))
+  tab.reload()
+  expect tab.texts(css(".forecast")) == figures
+  tab.store(:unsent, "fennec", json.encode(dusk).replace(`"kit_number":3`, `"kit_number":4`))
+  tab.reload()
+  expect news(tab).starts_with("Anzar") and tab.texts(css(".forecast")) == figures
+}
+
+test "the trial's chance follows another tab from one dusk to the next" {
+  tab = open_game(saved: Keeper.careful.game_at_dusk(3, 4))
+  expect tab.texts(css("button.primary")) == ["Practice tonight"]
+  tab.store(:unsent, "fennec", json.encode(Keeper.careful.game_at_dusk(3, 5)))
+  expect (chance_of_going_home(tab) - 65).abs() <= 10
+  expect tab.texts(css("button.primary")) == ["Hold the trial"]
 }

@@ -1,10 +1,14 @@
 // What the keeper can work out before a move. No forecast is given the game itself, so none can
 // know the luck to come.
+import random
 import ./ears { Ears, Noise, Percent }
+import ./game { Belly, full_belly }
 import ./ground { Beetle, lookout }
-import ./hunt { Kit, Luck }
+import ./hunt { Kit, Luck, draw_luck }
 import ./inner_map { InnerMap }
+import ./night { catches_for_release }
 import ./survey { Survey }
+import ./wild
 
 // A sample of all possible luck, in which each noise has each of its 201 values five times. The
 // strides make it a lattice, which leaves much smaller gaps than dice would.
@@ -63,3 +67,49 @@ pub fn after_sleep(today: Ears, map: InnerMap, leans_west: Bool) -> Outlook {
 
   Outlook { least, most }
 }
+
+// With this many, 10 points is over five standard errors.
+const trials_tried = 800
+
+// An estimate of the percentage of all trials that a kit would pass, if it's hand-fed only when
+// it's empty.
+pub fn chance_of_release(tonight: Ears, map: InnerMap, belly: Belly) -> Int {
+  claim never panics
+  claim 0 <= result <= 100
+
+  // The same trials are imagined for every kit. No real night's dice use a stream below 100.
+  var rng = random.stream(0, 0), passes = 0
+  for _ in 0..trials_tried {
+    trial = wild.beetles(edit rng).map(beetle => (beetle, draw_luck(edit rng)))
+    if passes_trial(Kit { ears: tonight, map: copy map }, belly, trial) { passes += 1 }
+  }
+
+  nearest_percent(passes, trials_tried)
+}
+
+fn passes_trial(take kit: Kit, waking_belly: Belly, trial: [(Beetle, Luck)]) -> Bool {
+  var belly = waking_belly, catches = 0
+  for turn, (beetle, luck) in trial {
+    // The rest of a trial can't change its verdict.
+    if catches >= catches_for_release or catches + trial.size - turn < catches_for_release { break }
+    if belly == 0 {
+      belly = full_belly
+      continue
+    }
+
+    kit.is_hungry = belly <= 1
+    done = kit.hunt(beetle, luck)
+    if done.outcome() == :caught {
+      kit.map.learn(kit.ears, beetle, done.listens[0].sound)
+      belly = min(belly + 1, full_belly)
+      catches += 1
+    } else {
+      belly -= 1
+    }
+  }
+
+  catches >= catches_for_release
+}
+
+// Whether a trial is worth recommending. The keeper may hold one either way.
+pub fn is_trial_advised(chance: Int) -> Bool { chance >= 50 }

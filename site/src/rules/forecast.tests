@@ -1,7 +1,7 @@
 import json
 import random
 import ./ears { Ears }
-import ./game { Game, Move }
+import ./game { Game, Move, trial_to_come }
 import ./ground { Depth }
 import ./hunt { no_noise }
 import ./keepers { Keeper }
@@ -110,3 +110,48 @@ test "real sleeps reach both ends of the range, and never leave it, whichever wa
   slept = List.filled_by(60, number => readiness_after_sleep(renumbered(dusk, number)))
   expect slept.min() == outlook_of(dusk).least and slept.max() == outlook_of(dusk).most
 }
+
+fn release_chance_of(played: Game) -> Int {
+  chance_of_release(played.tonight.ears, played.map, played.belly)
+}
+
+fn passes_real_trial(dusk: Game) -> Bool {
+  var played = copy dusk
+  _ = played.play(:begin(:trial))
+  while played.stage() == :trial {
+    _ = played.play(if played.belly == 0 { :hand_feed } else { :hunt_wild })
+  }
+
+  played.stage() == :released
+}
+
+// The careful keeper's kits, from hopeless to nearly sure of going home.
+fn dusks() -> List<Game> {
+  [(2, 2), (2, 4), (3, 5), (2, 5), (5, 4), (7, 5)].map(
+    ((kit_number, night)) => Keeper.careful.game_at_dusk(kit_number, night)
+  )
+}
+
+test "an imagined trial ends just as a real one with the same beetles and luck, on any belly" {
+  set_time_limit(120s)
+  belly = each(0..=3)
+  for dusk in dusks() {
+    fed_so = json.decode<Game>(json.encode(dusk).replace(`"belly":2`, `"belly":` + "{belly}"))
+    for number in 0..50 {
+      played = renumbered(fed_so, number)
+      expect passes_trial(played.kit(), played.belly, trial_to_come(played))
+        == passes_real_trial(played)
+    }
+  }
+}
+
+test "a trial's chance is within 10 points of how a thousand real trials go" {
+  set_time_limit(120s)
+  dusk = dusks()[each(0..6)]
+  passes = List
+    .filled_by(1000, number => number)
+    .count(number => passes_real_trial(renumbered(dusk, number)))
+  expect (10 * release_chance_of(dusk) - passes).abs() <= 100
+}
+
+expect is_trial_advised(50) and not is_trial_advised(49)

@@ -22,6 +22,14 @@ fn at_trial_turn(game: Game, turn: Size) -> Game {
   Game { ..game, tonight: Night { ..game.tonight, plan: :trial, turns } }
 }
 
+// The beetle and the luck that each turn of tonight's trial would have.
+pub fn trial_to_come(game: Game) -> List<(Beetle, Luck)> {
+  List.filled_by(10, turn => {
+    then = at_trial_turn(game, turn)
+    (then.next_wild_beetle(), then.next_luck())
+  })
+}
+
 test "eight unaided catches release the kit, and seven don't, however well it ate" {
   expect trial_after(8, missed: 2).stage() == :released
   expect trial_after(8, hand_fed: 2).stage() == :released

@@ -7,7 +7,7 @@ pub type Keeper = careful | timid | shallow_only | one_sided | reckless | doting
 
 pub fn Keeper.choose(self, played: Game) -> Move {
   if played.stage() == :dusk {
-    is_due = Survey(played).is_ready() or played.night_number() % 7 == 0
+    is_due = Survey(played).readiness() >= 80 or played.night_number() % 7 == 0
     return :begin(if is_due { :trial } else { :practice })
   }
 

@@ -98,7 +98,4 @@ pub fn Survey.readiness(self) -> Int {
   Depth.all.sum(depth => @percent_in_reach(depth)) / Depth.all.size
 }
 
-// Whether a trial is worth recommending. The keeper may hold one either way.
-pub fn Survey.is_ready(self) -> Bool { @readiness() >= 80 }
-
 pub fn Survey.mean_error(self) -> F64 { F64(@rays.sum(ray => ray.error())) / F64(@rays.size) }

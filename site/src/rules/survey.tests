@@ -28,13 +28,13 @@ test "the survey shows how grown ears throw a true map off" {
   expect [0, 14, 28].map(index => seen.rays[index].believed) == [-81, -4, 73]
 }
 
-test "a trial is recommended from 80% of the wild ground" {
+test "readiness is the share of the wild ground, rounded down" {
   // A reach of 270 cm takes in 12 of the 15 wild distances.
   ray = Ray { bearing: 0, believed: 0, reaches: [270, 270, 270] }
   ready = Survey { rays: List.filled(29, ray) }
   nearly = Survey { rays: List.filled(28, ray) + [Ray { ..ray, reaches: [270, 270, 260] }] }
-  expect ready.readiness() == 80 and ready.is_ready()
-  expect nearly.readiness() == 79 and not nearly.is_ready()
+  expect ready.readiness() == 80
+  expect nearly.readiness() == 79
 }
 
 test "the nearest place at one bearing is enough to count as gold" {
