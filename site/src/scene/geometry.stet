@@ -27,11 +27,21 @@ pub fn Point.out(self, bearing: F64, cm: F64) -> Point {
   self + at(angle.sin(), angle.cos() * squash) * (cm * units_per_cm)
 }
 
+// How many centimeters east and south of the lookout a point is, along the ground.
+fn Point.on_ground(self) -> (F64, F64) {
+  offset = (self - lookout) / units_per_cm
+  (offset.x, offset.y / squash)
+}
+
+pub fn Point.cm_from_lookout(self) -> F64 {
+  (east, south) = @on_ground()
+  east.hypot(south)
+}
+
 // The beetle that a press at this point would bury. A press just outside the pit counts as its
 // edge.
 pub fn beetle_at(point: Point, depth: Depth) -> Beetle? {
-  offset = (point - lookout) / units_per_cm
-  (east, south) = (offset.x, offset.y / squash)
+  (east, south) = point.on_ground()
   bearing = try east.atan2(south).to_degrees().round().to_int()
   distance = try east.hypot(south).round().to_int()
   if bearing.abs() > widest_bearing + 8 or not nearest - 25 <= distance <= farthest + 20 {

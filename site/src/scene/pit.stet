@@ -78,7 +78,19 @@ pub fn draw_lesson(pen: Pen, bearing: Int, progress: F64) {
 pub fn draw_reach(pen: Pen, edge: [Point]) {
   outline(pen, edge + arc(nearest - margin).reversed())
   fill(pen, "#ffb85c58")
+  outline_gold(pen, edge)
   for (color, width) in [("#ffc87818", 11.0), ("#ffc87830", 5.0), ("#ffdca0", 1.5)] {
-    line(pen, edge, color, width)
+    stroke(pen, color, width)
+  }
+}
+
+// Begins a path along the edge, with a gap wherever there's no gold between it and the pit's rim.
+fn outline_gold(pen: Pen, edge: [Point]) {
+  pen.begin_path()
+  var had_gold = false
+  for point in edge {
+    has_gold = point.cm_from_lookout() > F64(nearest - margin) + 0.5
+    if has_gold or had_gold { pen.line_to(point.x, point.y) } else { pen.move_to(point.x, point.y) }
+    had_gold = has_gold
   }
 }
