@@ -1,7 +1,9 @@
 import json
-import test_tabs { BrowserTab, wait }
-import ./helpers { open_game, sand_color }
+import test_tabs { BrowserTab, css, wait }
+import ./helpers { aim_at, open_game, sand_color }
+import ./rules/forecast
 import ./rules/game { Game }
+import ./rules/ground { Beetle }
 import ./rules/inner_map { InnerMap }
 import ./rules/maps { map_with }
 
@@ -38,4 +40,43 @@ test "the edge stops where the gold does" {
   tab.click("Deep")
   wait(2s)
   expect has_solid_edge(tab, 40.0, 302, 308) and not has_solid_edge(tab, -40.0, 72, 78)
+}
+
+// For each half degree from this bearing eastward, whether a green line passes within 3 cm.
+fn dashes(tab: BrowserTab, from_bearing: F64, cm: F64) -> List<Bool> {
+  List.filled_by(12, step => {
+    [-3.0, -2.0, -1.0, 0.0, 1.0, 2.0, 3.0].any(offset => {
+      color = sand_color(tab, from_bearing + F64(step) / 2.0, cm + offset)
+      color.g > 150 and color.g > color.r + 10
+    })
+  })
+}
+
+fn is_dashed(tab: BrowserTab, from_bearing: F64, cm: F64) -> Bool {
+  marks = dashes(tab, from_bearing, cm)
+  marks.has(true) and marks.has(false)
+}
+
+// An edge is drawn 5 cm beyond the reach that it marks.
+test "a dashed line shows where a find would take the edge, for as long as the aim is there" {
+  set_time_limit(120s)
+  tab = open_game()
+  aim_at(tab, 0.0, 150.0)
+  wait(400ms)
+  expect is_dashed(tab, -1.0, 195.0)
+  tab.hover(css(".caption"))
+  wait(400ms)
+  expect not dashes(tab, -1.0, 195.0).has(true) and has_solid_edge(tab, 0.0, 150, 160)
+}
+
+test "the dashed line is for the chosen depth, and only where there would be gold" {
+  set_time_limit(120s)
+  tab = open_game()
+  aim_at(tab, 0.0, 150.0)
+  tab.press("3")
+  wait(2s)
+  after = forecast.if_found(Game(2).kit(), Beetle { bearing: 0, distance: 150, depth: :deep })
+  expect after.rays[4].reach(:deep) == 70 and not dashes(tab, -53.0, 75.0).has(true)
+  expect is_dashed(tab, -1.0, F64(after.rays[14].reach(:deep) + 5))
+  expect not has_solid_edge(tab, 5.0, 72, 78)
 }

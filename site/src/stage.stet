@@ -5,12 +5,13 @@ import ./narration
 import ./play
 import ./rules/inner_map { aim_lesson, depth_lesson }
 import ./scene/frame { Frame }
-import ./scene/geometry { height, width }
+import ./scene/geometry { Point, height, width }
 import ./scene/paint { Pen }
 import ./scene/picture { Picture }
 import ./scene/pit
 
 live reach = pit.edge_of_reach(play.skill, aim.depth)
+live reach_if_found: List<Point> = if aim.lesson is some(lesson) { pit.edge_of_reach(lesson.if_found, lesson.beetle.depth) } else { [] }
 
 fn current_frame() -> Frame {
   Frame {
@@ -22,6 +23,7 @@ fn current_frame() -> Frame {
     finished: play.finished_hunts,
     reach: @reach,
     aim: aim.preview,
+    reach_if_found: @reach_if_found,
   }
 }
 
@@ -37,7 +39,8 @@ fn animate(canvas: HTMLCanvasElement) {
 
     is_still = play.act == :rest and Window.matches_media("(prefers-reduced-motion: reduce)")
     fit(canvas, pen)
-    painted.draw(pen, wanted, if is_still { 1.0 } else { now / 1000.0 })
+    pixel = width / F64(max(canvas.client_width, 1))
+    painted.draw(pen, wanted, if is_still { 1.0 } else { now / 1000.0 }, pixel)
   }
 }
 

@@ -18,6 +18,8 @@ pub data Frame {
   // The edge of the kit's reach, from west to east.
   reach: List<Point>,
   aim: Beetle?,
+  // Where that edge would be after finding the aimed beetle. With no aim, it's empty.
+  reach_if_found: List<Point> = [],
 }
 
 pub fn Frame.is_catch(self) -> Bool { @latest?.outcome() == some(:caught) }

@@ -33,8 +33,9 @@ pub fn Picture.follow(edit self, now: Frame, seconds: F64) {
   for index, point in now.reach { @reach[index] = @reach[index].toward(point, slowly) }
 }
 
-// `clock` drives whatever moves by itself, such as the stars and the kit's tail.
-pub fn Picture.draw(self, pen: Pen, now: Frame, clock: F64) {
+// `clock` drives whatever moves by itself, such as the stars and the kit's tail. `pixel` is how many
+// of the picture's units one pixel of the page covers.
+pub fn Picture.draw(self, pen: Pen, now: Frame, clock: F64, pixel: F64) {
   desert.draw(pen, @hour, clock)
   pit.draw_lookout(pen)
   farewell.draw_wild_fennecs(pen, @farewell_seconds, clock)
@@ -48,6 +49,7 @@ pub fn Picture.draw(self, pen: Pen, now: Frame, clock: F64) {
   }
 
   draw_hunt(pen, now, clock)
+  pit.draw_reach_if_found(pen, now.reach_if_found, pixel)
   pen.global_alpha = 1
 
   @kit.draw(pen, clock)

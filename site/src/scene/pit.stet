@@ -84,6 +84,14 @@ pub fn draw_reach(pen: Pen, edge: [Point]) {
   }
 }
 
+// `pixel` is the size of one of the screen's, so that the dashes can be made out on a phone too.
+pub fn draw_reach_if_found(pen: Pen, edge: [Point], pixel: F64) {
+  outline_gold(pen, edge)
+  pen.set_line_dash([5.0 * pixel, 5.0 * pixel])
+  stroke(pen, "#c8ffe0", 1.5 * pixel)
+  pen.set_line_dash(List<F64>())
+}
+
 // Begins a path along the edge, with a gap wherever there's no gold between it and the pit's rim.
 fn outline_gold(pen: Pen, edge: [Point]) {
   pen.begin_path()
