@@ -1,4 +1,4 @@
-import test_tabs { BrowserTab, css }
+import test_tabs { BrowserTab, css, wait }
 import ./helpers { aim_at, fast_forward, open_game }
 import ./rules/keepers { Keeper }
 
@@ -67,4 +67,25 @@ test "nothing is cut off at dusk, in a trial or after it, at any width" {
   }
 
   expect tab.is_visible(if keeper == :doting { "Famished" } else { "Rescue another kit" })
+}
+
+// How many rows of pixels have lettering in this part of the canvas. The sand is much darker.
+fn lettered_rows(tab: BrowserTab, left: Int, top: Int, right: Int, bottom: Int) -> Int {
+  List.filled_by(bottom - top, row => F64(top + row)).count(y => {
+    List
+      .filled_by(right - left, column => F64(left + column))
+      .any(x => tab.color_at(css("canvas"), x, y).g > 130)
+  })
+}
+
+test "the pit's labels are at least 10 pixels high on a phone" {
+  set_time_limit(120s)
+  tab = open_game()
+  tab.resize(390, 800)
+  wait(400ms)
+
+  // These are the first characters of "3 m" and "60° W", and the middle of "ahead".
+  expect lettered_rows(tab, 356, 130, 370, 149) >= 10
+  expect lettered_rows(tab, 2, 188, 16, 212) >= 10
+  expect lettered_rows(tab, 180, 239, 194, 251) >= 10
 }

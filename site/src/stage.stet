@@ -11,7 +11,12 @@ import ./scene/picture { Picture }
 import ./scene/pit
 
 live reach = pit.edge_of_reach(play.skill, aim.depth)
-live reach_if_found: List<Point> = if aim.lesson is some(lesson) { pit.edge_of_reach(lesson.if_found, lesson.beetle.depth) } else { [] }
+
+live reach_if_found: List<Point> = if aim.lesson is some(lesson) {
+  pit.edge_of_reach(lesson.if_found, lesson.beetle.depth)
+} else {
+  []
+}
 
 fn current_frame() -> Frame {
   Frame {

@@ -73,12 +73,15 @@ pub fn stroke(pen: Pen, color: Str, width: F64) {
   pen.stroke()
 }
 
-pub fn label(pen: Pen, text: Str, center: Point, size: Int, color: Str) {
+// A label that would run off the picture is moved back inside it.
+pub fn label(pen: Pen, text: Str, center: Point, size: F64, color: Str) {
   pen.font = "600 {size}px system-ui, sans-serif"
   pen.text_align = :center
   pen.text_baseline = :middle
   pen.fill_style = color
-  pen.fill_text(text, center.x, center.y)
+  half_width = pen.measure_text(text).width / 2.0 + size / 4.0
+  x = max(half_width, min(center.x, geometry.width - half_width))
+  pen.fill_text(text, x, min(center.y, geometry.height - size * 0.4))
 }
 
 // Draws something that has its own origin, and then puts the pen back as it was.

@@ -33,8 +33,8 @@ pub fn Picture.follow(edit self, now: Frame, seconds: F64) {
   for index, point in now.reach { @reach[index] = @reach[index].toward(point, slowly) }
 }
 
-// `clock` drives whatever moves by itself, such as the stars and the kit's tail. `pixel` is how many
-// of the picture's units one pixel of the page covers.
+// `clock` drives whatever moves by itself, such as the stars and the kit's tail. `pixel` is how
+// many of the picture's units one pixel of the page covers.
 pub fn Picture.draw(self, pen: Pen, now: Frame, clock: F64, pixel: F64) {
   desert.draw(pen, @hour, clock)
   pit.draw_lookout(pen)
@@ -42,7 +42,7 @@ pub fn Picture.draw(self, pen: Pen, now: Frame, clock: F64, pixel: F64) {
 
   // The pit fades away once the kit has no more use for it.
   pen.global_alpha = 1.0 - eased(@farewell_seconds / 2.0)
-  pit.draw(pen)
+  pit.draw(pen, pixel)
   pit.draw_reach(pen, @reach)
   for done in now.finished {
     if done.hole is some(hole) { beetle.draw_hole(pen, hole, 1.0) }

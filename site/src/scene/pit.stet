@@ -9,7 +9,12 @@ import ./paint { Pen, fill, label, line, outline, oval, placed, rgb, shape, stro
 // The pit is drawn a little larger than it is, so that a beetle at its edge is still inside.
 const margin = 5
 
-pub fn draw(pen: Pen) {
+// On any screen, type of this many pixels has figures and capitals at least 10 pixels high.
+const label_pixels = 15.0
+
+// `pixel` is how many of the picture's units one pixel of the page covers.
+pub fn draw(pen: Pen, pixel: F64) {
+  size = label_pixels * pixel
   outline(pen, arc(farthest + margin) + arc(nearest - margin).reversed())
   pen.close_path()
   fill(pen, "#120e3040")
@@ -17,13 +22,28 @@ pub fn draw(pen: Pen) {
 
   for meters in 1..=3 {
     if meters < 3 { line(pen, arc(meters * 100), "#ffe9d024", 1.0) }
-    label(pen, "{meters} m", lookout.out(70.0, F64(meters * 100)) + at(8.0, -12.0), 12, "#ffe9d0b0")
+    label(
+      pen,
+      "{meters} m",
+      lookout.out(70.0, F64(meters * 100)) + at(8.0, -size),
+      size,
+      "#ffe9d0b0",
+    )
   }
 
   for bearing in -60..=60 by 30 {
     ends = [nearest - margin, farthest + margin].map(cm => lookout.out(F64(bearing), F64(cm)))
     line(pen, ends, "#ffe9d024", 1.0)
-    label(pen, compass_mark(bearing), lookout.out(F64(bearing), 324.0), 12, "#ffe9d0b0")
+
+    // There's little room beside the pit, so a larger label drops lower to keep clear of its rim.
+    drop = (size - 12.0) * F64(bearing.abs()) / 26.0
+    label(
+      pen,
+      compass_mark(bearing),
+      lookout.out(F64(bearing), 324.0) + at(0.0, drop),
+      size,
+      "#ffe9d0b0",
+    )
   }
 }
 
@@ -84,7 +104,7 @@ pub fn draw_reach(pen: Pen, edge: [Point]) {
   }
 }
 
-// `pixel` is the size of one of the screen's, so that the dashes can be made out on a phone too.
+// The dashes are the same size on any screen, so that they can be made out on a phone.
 pub fn draw_reach_if_found(pen: Pen, edge: [Point], pixel: F64) {
   outline_gold(pen, edge)
   pen.set_line_dash([5.0 * pixel, 5.0 * pixel])
