@@ -6,31 +6,35 @@ import ./rules/survey { Survey }
 import ./scene/geometry { Point, at }
 
 pub var depth = Depth.shallow
+
+// The mouse and the keys aim with the pointer. A tap's aim stays, and shows whenever the pointer
+// isn't in the pit.
 var pointer: Point? = none
+var tapped: Point? = none
 
-live under_pointer: Beetle? = if @pointer is some(point) {
-  geometry.beetle_at(point, @depth)
-} else {
-  none
-}
+// Where a finger came down. That's no aim yet, since the finger may be about to scroll.
+var finger: Point? = none
 
-pub live beetle: Beetle? = if @under_pointer is some(it) and play.allows(:bury(it)) {
-  it
-} else {
-  none
-}
+fn beetle_at(point: Point?, chosen: Depth) -> Beetle? { geometry.beetle_at(try point, chosen) }
+
+live under_pointer = beetle_at(@pointer, @depth)
+live aimed: Beetle? = if @under_pointer is none { beetle_at(@tapped, @depth) } else { @under_pointer }
+
+pub live beetle: Beetle? = if @aimed is some(it) and play.allows(:bury(it)) { it } else { none }
+
+pub live is_by_finger = @beetle is not none and @under_pointer is none
 
 // The pointer is often still where the kit has just dug, and mustn't hide how that went.
-pub live preview: Beetle? = if play.act == :react { none } else { @beetle }
+pub live preview: Beetle? = if play.act == :react and not @is_by_finger { none } else { @beetle }
 
 pub data Lesson { beetle: Beetle, chance: Int, if_found: Survey }
 
-pub live lesson: Lesson? = if @preview is some(aimed) {
+pub live lesson: Lesson? = if @preview is some(it) {
   kit = play.shown.kit()
   Lesson {
-    beetle: aimed,
-    chance: forecast.chance_of_find(kit, aimed),
-    if_found: forecast.if_found(kit, aimed),
+    beetle: it,
+    chance: forecast.chance_of_find(kit, it),
+    if_found: forecast.if_found(kit, it),
   }
 } else {
   none
@@ -44,19 +48,52 @@ task start_each_kit_shallow {
   @depth = :shallow
 }
 
-pub fn follow(event: PointerEvent) {
-  @pointer = at(event.x, event.y) * (geometry.width / event.width)
+// Every move and every new kit changes the game, whichever tab it came from.
+task forget_tap {
+  restart on play.current
+
+  @tapped = none
 }
 
-pub fn clear() { @pointer = none }
+fn point_of(event: PointerEvent) -> Point { at(event.x, event.y) * (geometry.width / event.width) }
+
+pub fn begin_press(event: PointerEvent) {
+  @finger = if event.touch { point_of(event) } else { none }
+  follow(event)
+}
+
+pub fn cancel_press() { @finger = none }
+
+pub fn follow(event: PointerEvent) {
+  if not event.touch { @pointer = point_of(event) }
+}
+
+pub fn leave(event: PointerEvent) {
+  if not event.touch { @pointer = none }
+}
 
 pub fn press(event: PointerEvent) {
-  // A click's position is rounded to whole pixels, so the aim that's showing is preferred.
-  if @pointer is none { follow(event) }
-  bury()
+  // A click's position is rounded to whole pixels, so the place that's already known is preferred.
+  if @finger is not none or event.touch {
+    tap(@finger.take() else point_of(event))
+    return
+  }
 
-  // A finger doesn't stay over the sand, as a mouse does.
-  if event.touch { clear() }
+  if @pointer is none { follow(event) }
+  if @under_pointer is not none { bury() }
+}
+
+fn tap(point: Point) {
+  claim never uses Storage.set
+
+  if beetle_at(point, @depth) is some(it) and not play.allows(:bury(it)) { return }
+  @pointer = none
+  @tapped = point
+}
+
+fn clear() {
+  @pointer = none
+  @tapped = none
 }
 
 pub fn press_key(event: KeyEvent) {
@@ -68,7 +105,7 @@ pub fn press_key(event: KeyEvent) {
     "ArrowUp" => nudge(0, -cm)
     "ArrowDown" => nudge(0, cm)
     "Escape" => clear()
-    "Enter" | " " => if @under_pointer is none { nudge(0, 0) } else if not event.repeat { bury() }
+    "Enter" | " " => if @aimed is none { nudge(0, 0) } else if not event.repeat { bury() }
     else => return
   }
 
@@ -76,9 +113,10 @@ pub fn press_key(event: KeyEvent) {
 }
 
 fn nudge(degrees: Int, cm: Int) {
-  from = @under_pointer else Beetle { bearing: 0, distance: 120, depth: @depth }
+  from = @aimed else Beetle { bearing: 0, distance: 120, depth: @depth }
   to = ground.beetle_nearest(from.bearing + degrees, from.distance + cm, @depth)
   @pointer = geometry.lookout.out(F64(to.bearing), F64(to.distance))
+  @tapped = none
 }
 
-fn bury() { play.make(:bury(@beetle else return)) }
+pub fn bury() { play.make(:bury(@beetle else return)) }

@@ -130,16 +130,17 @@ test "the keyboard can put the aim away, to see the sand under its tag" {
   expect tab.count(css(".lesson-tag")) == 0
 }
 
-test "a tap buries a beetle, and an interrupted touch doesn't" {
+test "a tap aims a beetle to bury, and an interrupted touch doesn't" {
   set_time_limit(120s)
   tab = open_game()
   (x, y) = pixel_of(tab, 10.0, 120.0)
   tab.finger_down(css("canvas"), x, y)
   tab.cancel_touch()
-  expect news(tab).starts_with("Itri is an orphan")
+  expect news(tab).starts_with("Itri is an orphan") and tab.count(css(".lesson-tag")) == 0
 
   tab.finger_down(css("canvas"), x, y)
   tab.finger_up()
+  tab.tap("Bury here")
   wait(11s)
   expect news(tab).starts_with("Caught!") and tab.count(css(".lesson-tag")) == 0
 }

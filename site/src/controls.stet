@@ -42,6 +42,7 @@ pub view Controls() {
       match play.shown.stage() {
         :practice => {
           <DepthPicker/>
+          if aim.is_by_finger { <BuryButton/> }
           <FeedButton/>
           <SleepButton/>
         }
@@ -80,6 +81,10 @@ view DepthPicker() {
       </button>
     }
   </div>
+}
+
+view BuryButton() {
+  <button class="primary bury" on.click={aim.bury()}><Icon name={icons.shovel}/>"Bury here"</button>
 }
 
 view FeedButton() {

@@ -34,6 +34,12 @@ pub fn press_sand(tab: BrowserTab, bearing: F64, cm: F64) {
   tab.pointer_up()
 }
 
+pub fn tap_sand(tab: BrowserTab, bearing: F64, cm: F64) {
+  (x, y) = pixel_of(tab, bearing, cm)
+  tab.finger_down(css("canvas"), x, y)
+  tab.finger_up()
+}
+
 // Buries a beetle, and waits for the longest hunt to end.
 pub fn give_lesson(tab: BrowserTab, bearing: F64, cm: F64) {
   press_sand(tab, bearing, cm)

@@ -24,7 +24,7 @@ live found: Game? = if @saved.is_unreadable {
   @saved.found else @earlier_save.found
 }
 
-live current = @found else Game(first_kit)
+pub live current = @found else Game(first_kit)
 pub live is_save_refused = @found is none and (@saved.is_unreadable or @earlier_save.is_unreadable)
 
 // This goes up whenever the tab comes to another kit, whichever tab took it.

@@ -72,9 +72,10 @@ pub view Stage() {
     aria-label="The sand pit. Aim with the arrow keys, and press Enter to bury a beetle."
     class.aiming={aim.beetle is not none}
     on.mount={await animate(element)}
-    on.pointerdown={aim.follow(event)}
+    on.pointerdown={aim.begin_press(event)}
     on.pointermove={aim.follow(event)}
-    on.pointerleave={aim.clear()}
+    on.pointerleave={aim.leave(event)}
+    on.pointercancel={aim.cancel_press()}
     on.click={aim.press(event)}
     on.keydown={aim.press_key(event)}
   ></canvas>
