@@ -229,10 +229,13 @@ dialog.leaf { width: min(44rem, 100vw - 24px); max-width: none }
   .belly { font-size: 0.7rem }
   .belly i { width: 8px }
   .refused-save { top: 4px; padding: 3px 8px; font-size: 0.8rem; line-height: 1.3 }
+  /* A tag would hide most of so small a pit, so it goes below the picture. */
+  .lesson-tag { position: static; padding: 8px 12px; translate: none; transform: none !important; border-radius: 0; font-size: 0.85rem }
   .controls { padding-inline: 12px }
   .caption { min-height: 5.6rem }
   .caption strong { font-size: 1.1rem }
   .depths, .trial-count { width: 100% }
   #trial-chance { width: 100%; margin: 0; text-align: center }
   .choices button { flex: 1; padding-inline: 3px }
+  .choices .bury { flex-basis: 100%; order: -1 }
 }

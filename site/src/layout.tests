@@ -1,5 +1,5 @@
 import test_tabs { BrowserTab, css, wait }
-import ./helpers { aim_at, fast_forward, open_game }
+import ./helpers { aim_at, fast_forward, open_game, tap_sand }
 import ./rules/keepers { Keeper }
 
 with test_tabs
@@ -38,6 +38,33 @@ test "nothing is cut off while aiming, at any width" {
   for bearing in [-70.0, -35.0, 0.0, 35.0, 70.0] {
     aim_at(tab, bearing, 300.0)
     expect tab.count(css(".lesson-tag")) == 1 and is_all_in_frame(tab)
+  }
+}
+
+test "on a phone the pit, a lesson's figures and Bury here all show, and none covers another" {
+  set_time_limit(120s)
+  tab = open_game()
+  tab.resize(390, 800)
+  picture = tab.bounding_box(css("canvas"))
+  for (bearing, cm) in [(0.0, 80.0), (-70.0, 300.0), (0.0, 300.0)] {
+    tap_sand(tab, bearing, cm)
+    (tag, button) = (tab.bounding_box(css(".lesson-tag")), tab.bounding_box("Bury here"))
+    expect tab.bounding_box(css("canvas")) == picture and picture.y >= 0.0
+    expect picture.y + picture.height <= tag.y and tag.y + tag.height <= button.y
+    expect button.y + button.height <= 800.0 and is_all_in_frame(tab)
+  }
+}
+
+test "at any width, Bury here fits, and its coming doesn't move the pit" {
+  set_time_limit(120s)
+  tab = open_game()
+  for width in widths {
+    tab.resize(width, 740)
+    picture = tab.bounding_box(css("canvas"))
+    tap_sand(tab, 70.0, 300.0)
+    expect tab.is_visible("Bury here") and is_all_in_frame(tab)
+    expect tab.bounding_box(css("canvas")) == picture
+    tap_sand(tab, 150.0, 200.0)
   }
 }
 
