@@ -204,7 +204,7 @@ dialog.leaf { width: min(44rem, 100vw - 24px); max-width: none }
 .guide p { max-width: none; margin: 0; color: var(--faint) }
 .guide b { color: var(--ink) }
 
-@media (min-width: 961px) and (max-height: 700px) {
+@media (min-width: 961px) and (max-height: 745px) {
   .notebook { gap: 6px }
   .notebook > section { gap: 3px; padding-block: 8px }
 }

@@ -68,6 +68,15 @@ test "at any width, Bury here fits, and its coming doesn't move the pit" {
   }
 }
 
+test "the whole notebook fits a laptop's window" {
+  tab = open_game()
+  for height in [700, 720, 746] {
+    tab.resize(1280, height)
+    notebook = tab.bounding_box(css(".notebook"))
+    expect notebook.y + notebook.height <= F64(height)
+  }
+}
+
 test "the message about a refused save is in the frame, and clear of the scoreboard" {
   set_time_limit(120s)
   tab = open_game()
