@@ -61,6 +61,23 @@ test "the shortcuts work, except behind the guide" {
   expect tally(tab) == [0, 0, 1, 5] and tab.attribute("Deep", "aria-pressed") == "true"
 }
 
+test "the guide explains the forecasts and a finger's aim" {
+  tab = open_game()
+  tab.click("Guide")
+  for words in [
+    "chance of a find",
+    "If found",
+    "dashed line",
+    "After a sleep",
+    "chance of going home",
+    "recommended from 50%",
+    "Bury here",
+    "Five nights is good keeping.",
+  ] {
+    expect tab.has_text(css(".guide"), words)
+  }
+}
+
 test "nothing that a person does at random breaks the page" {
   set_time_limit(120s)
   open_game().run_random_steps(60)

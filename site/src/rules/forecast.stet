@@ -111,5 +111,7 @@ fn passes_trial(take kit: Kit, waking_belly: Belly, trial: [(Beetle, Luck)]) -> 
   catches >= catches_for_release
 }
 
+pub const advised_chance = 50
+
 // Whether a trial is worth recommending. The keeper may hold one either way.
-pub fn is_trial_advised(chance: Int) -> Bool { chance >= 50 }
+pub fn is_trial_advised(chance: Int) -> Bool { chance >= advised_chance }
