@@ -18,7 +18,12 @@ var finger: Point? = none
 fn beetle_at(point: Point?, chosen: Depth) -> Beetle? { geometry.beetle_at(try point, chosen) }
 
 live under_pointer = beetle_at(@pointer, @depth)
-live aimed: Beetle? = if @under_pointer is none { beetle_at(@tapped, @depth) } else { @under_pointer }
+
+live aimed: Beetle? = if @under_pointer is none {
+  beetle_at(@tapped, @depth)
+} else {
+  @under_pointer
+}
 
 pub live beetle: Beetle? = if @aimed is some(it) and play.allows(:bury(it)) { it } else { none }
 

@@ -46,6 +46,13 @@ pub fn Ears.grown(self, west: Spurt, east: Spurt) -> Ears {
   Ears { west: min(@west + west, adult_length), east: min(@east + east, adult_length) }
 }
 
+// In a day the ear on the side that the kit leans to grows 7 to 9 mm, and the other 5 to 7.
+pub spec fn is_days_growth(before: Ears, after: Ears, leans_west: Bool) -> Bool {
+  (west, east) = if leans_west { (7, 5) } else { (5, 7) }
+  min(before.west + west, 150) <= after.west <= min(before.west + west + 2, 150)
+    and min(before.east + east, 150) <= after.east <= min(before.east + east + 2, 150)
+}
+
 // Longer ears stand farther apart, which stretches every lag. Uneven ones shift them all one way.
 pub fn Ears.lag_from(self, bearing: Int) -> Int { bearing * @span() / 20 + (@east - @west) * 8 }
 

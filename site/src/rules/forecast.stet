@@ -1,8 +1,8 @@
 // What the keeper can work out before a move. No forecast is given the game itself, so none can
 // know the luck to come.
 import random
-import ./ears { Ears, Noise, Percent }
-import ./game { Belly, full_belly }
+import ./ears { Ears, Noise, Percent, is_days_growth }
+import ./game { Belly, Game, full_belly }
 import ./ground { Beetle, lookout }
 import ./hunt { Kit, Luck, draw_luck }
 import ./inner_map { InnerMap }
@@ -54,18 +54,53 @@ pub data Outlook { least: Int, most: Int }
 pub fn after_sleep(today: Ears, map: InnerMap, leans_west: Bool) -> Outlook {
   claim never panics
 
-  // More growth isn't always worse, so every day's growth has to be tried.
-  var least = Int.max_value(), most = 0
-  for faster in 7..=9 {
-    for slower in 5..=7 {
-      grown = if leans_west { today.grown(faster, slower) } else { today.grown(slower, faster) }
-      readiness = Survey.of_kit(Kit { ears: grown, map: copy map }).readiness()
-      least = min(least, readiness)
-      most = max(most, readiness)
+  // No day's growth leaves the range, and some day's reaches each end of it.
+  claim every grown: Ears {
+    if is_days_growth(today, grown, leans_west) {
+      result.least <= readiness_with(grown, map) <= result.most
     }
   }
 
-  Outlook { least, most }
+  claim any grown: Ears {
+    is_days_growth(today, grown, leans_west) and readiness_with(grown, map) == result.least
+  }
+
+  claim any grown: Ears {
+    is_days_growth(today, grown, leans_west) and readiness_with(grown, map) == result.most
+  }
+
+  // More growth isn't always worse, so every day's growth has to be tried.
+  figures = ears_tomorrow(today, leans_west).map(grown => readiness_with(grown, map))
+  Outlook {
+    least: figures.min() else panic("no growth"),
+    most: figures.max() else panic("no growth"),
+  }
+}
+
+fn ears_tomorrow(today: Ears, leans_west: Bool) -> List<Ears> {
+  claim result.size == 9
+  claim every grown: Ears {
+    result.has(grown) == is_days_growth(today, grown, leans_west)
+  }
+
+  (west, east) = if leans_west { (7, 5) } else { (5, 7) }
+  List.filled_by(9, index => today.grown(west + index / 3, east + index % 3))
+}
+
+fn readiness_with(grown: Ears, map: InnerMap) -> Int {
+  claim never panics
+
+  Survey.of_kit(Kit { ears: grown, map }).readiness()
+}
+
+// After a sleep, the notebook's readiness is within the range that it gave just before. `Game.play`
+// claims that every sleep meets this condition.
+pub proof fn sleep_keeps_to_the_outlook(before: Game, after: Game) {
+  require identical(after.map, before.map)
+    and is_days_growth(before.tonight.ears, after.tonight.ears, before.leans_west)
+
+  spec outlook = after_sleep(before.tonight.ears, before.map, before.leans_west)
+  claim outlook.least <= Survey(after).readiness() <= outlook.most
 }
 
 // With this many, 10 points is over five standard errors.

@@ -1,7 +1,7 @@
 // The rearing of one kit, from its rescue to its release. Only `Game.play` changes a game.
 import json { Json }
 import random { Rng }
-import ./ears { rescued_ears }
+import ./ears { is_days_growth, rescued_ears }
 import ./ground { Beetle }
 import ./hunt { Hunt, Kit, Luck, draw_luck }
 import ./inner_map { Direction, InnerMap, is_lesson, is_truer }
@@ -166,6 +166,12 @@ pub fn Game.play(edit self, move: Move) -> Hunt? {
   claim if move == :sleep and old @allows(move) {
     @tonight.ears.west >= min(old @tonight.ears.west + 5, 150)
       and @tonight.ears.east >= min(old @tonight.ears.east + 5, 150)
+  }
+
+  // The ear on the side that the kit leans to is never the slower, as tomorrow's forecast takes it
+  // to.
+  claim if move == :sleep and old @allows(move) {
+    is_days_growth(old @tonight.ears, @tonight.ears, @leans_west)
   }
 
   // Neither grows by more than 9 mm, so old lessons are only slightly off.

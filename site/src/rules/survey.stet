@@ -11,19 +11,21 @@ const distance_step = 10
 // This stands for a reach that doesn't get as far as the pit.
 pub const no_reach = nearest - distance_step
 
+pub type Reach = Int where no_reach <= it <= farthest
+
 pub data Ray {
   bearing: Bearing,
   // Where the kit thinks that a sound from this bearing comes from.
   believed: Int,
   // For each depth, the distance up to which the kit finds every beetle.
-  reaches: List<Int>,
-}
+  reaches: List<Reach>,
+} where reaches.size == Depth.all.size
 
-pub fn Ray.reach(self, depth: Depth) -> Int { @reaches[Int(depth)] }
+pub fn Ray.reach(self, depth: Depth) -> Reach { @reaches[Int(depth)] }
 
 pub fn Ray.error(self) -> Int { (@believed - @bearing).abs() }
 
-pub data Survey { rays: List<Ray> }
+pub data Survey { rays: List<Ray> } where rays.size == 29
 
 pub fn Survey.new(of_game: Game) -> Survey {
   claim never panics
@@ -43,6 +45,8 @@ spec fn is_ray_of(kit: Kit, bearing: Int, ray: Ray) -> Bool {
 }
 
 pub fn Survey.of_kit(kit: Kit) -> Survey {
+  claim every i, ray in result.rays { is_ray_of(kit, 5 * i - 70, ray) }
+
   var rays = List<Ray>()
   for bearing in -widest_bearing..=widest_bearing by bearing_step {
     rays.push(Ray {
@@ -55,7 +59,7 @@ pub fn Survey.of_kit(kit: Kit) -> Survey {
   Survey { rays }
 }
 
-fn reach(kit: Kit, bearing: Bearing, depth: Depth) -> Int {
+fn reach(kit: Kit, bearing: Bearing, depth: Depth) -> Reach {
   claim never panics
 
   // The kit finds the beetle at every 10 cm up to its reach, and misses the next.
@@ -95,6 +99,8 @@ fn wild_places_within(distance: Int) -> Int {
 
 // The same, over all the depths.
 pub fn Survey.readiness(self) -> Int {
+  claim never panics
+
   Depth.all.sum(depth => @percent_in_reach(depth)) / Depth.all.size
 }
 
