@@ -3,10 +3,12 @@
 import json
 import random { Rng }
 import ./ears { Ears, Noise, Sound }
+import ./forecast
 import ./game { Game, Move }
 import ./ground { Beetle, Depth, Spot }
-import ./hunt { Hunt, Kit, Luck }
+import ./hunt { Hunt, Kit, Luck, no_noise }
 import ./inner_map { InnerMap, Memory }
+import ./survey { Survey }
 
 fn walk(from: Spot, bearing: Int, cm: Int) -> Spot {
   angle = F64(bearing).to_radians()
@@ -67,6 +69,17 @@ test "each listen is made where the model says, and hears what it says" (
     expect listen.from == from and listen.sound == model_sound(kit, from, beetle, luck[rustle])
     from = walk(from, listen.guess.bearing, min(listen.sound.range / 4, 22))
   }
+}
+
+test "what a find would gain is the survey after the model's lesson with no noise" (
+  kit_number: u16,
+  grown: Ears,
+  is_hungry: Bool,
+  beetle: Beetle,
+) {
+  kit = Kit { ears: grown, map: Game(kit_number).map, is_hungry }
+  taught = model_lesson(kit.map, grown, kit.hunt(beetle, no_noise))
+  expect forecast.if_found(kit, beetle) == Survey.of_kit(Kit { ears: grown, map: taught })
 }
 
 // Generated lists of moves seldom get past the first few nights. This keeper tries any move at any
