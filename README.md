@@ -2,7 +2,7 @@
 
 A small game on a 2D canvas. An orphaned desert fox digs in all the wrong places, and you teach it to find buried beetles by ear while its ears keep growing.
 
-Choose a depth, and press the sand to bury a beetle. A fan shows where the kit thinks the rustle came from, and a patch of gold shows where it can find one so far. Far beetles teach aim and deep ones teach depth, but only if they're found, so the best lessons are just inside the gold's edge. You have six beetles a night. At any dusk you can hold a trial instead, and the kit goes home if it catches eight of ten wild beetles unaided. The page's Guide has the rest, and the keys. The game is saved in the browser.
+Choose a depth, and press the sand to bury a beetle. A fan shows where the kit thinks the rustle came from, and a patch of gold shows where it can find one so far. Far beetles teach aim and deep ones teach depth, but only if they're found, so the best lessons are just inside the gold's edge. Aim first, and the page tells you the chance of a find and what it would gain. You have six beetles a night. At any dusk you can hold a trial instead, and the kit goes home if it catches eight of ten wild beetles unaided. The page's Guide has the rest, and the keys. The game is saved in the browser.
 
     stet run --watch    # serves the page
     stet prove          # proves the claims
@@ -15,10 +15,10 @@ It's written in Stet, whose pages are experimental. It has only been tried in Ch
 - **A lesson.** Aiming a beetle that you could bury gives the chance of a find, which is the share of all possible luck with which the kit, as hungry as it is, finds it. It also gives the notebook's readiness and error as they'd be after a find with no noise, and a dashed line where the gold's edge would then be.
 - **Tomorrow.** Until the kit is released, the notebook gives the least and the most readiness that today's map could have after a sleep. That's over every day's growth: 7 to 9 mm on the side that the kit leans to, and 5 to 7 on the other, stopping at 150.
 - **A trial.** At dusk the page gives the chance of going home, which is the share of all possible trials that the kit would pass, learning from its finds, going hungry from its misses, and hand-fed only when it's empty. "Hold the trial" is recommended exactly when that figure is 50% or more.
-- **The two chances are estimates,** in whole percents: within 5 points of the truth for a lesson, and within 10 for a trial. The other figures are exact.
+- **The two chances are estimates,** in whole percents: within 5 points of the truth for a lesson, and within 10 for a trial. The other figures are exact. A lesson is tried with 1,005 evenly spread lucks, and a trial is imagined 800 times, the same for every kit. So 0% and 100% aren't promises.
 - **Forecasts never know the luck to come,** and weighing makes no move and writes no save.
 - **A finger only aims.** A tap in the pit sets the aim, and "Bury here" buries that beetle, once. A tap outside the pit clears the aim, and so does any move or new kit, in any tab. A tap does nothing when you can't bury.
-- **The picture.** On a phone nothing covers the pit. Its labels are at least 10 pixels high, and where there's no gold it has no edge, solid or dashed.
+- **The picture.** In a window up to 600 pixels wide, a lesson's figures go below the picture, so nothing covers the pit. The pit's labels are at least 10 pixels high, and where there's no gold it has no edge, solid or dashed.
 
 ## The rules
 
@@ -34,11 +34,12 @@ These are proved, for every move on every night:
 - **A trial is seen through, with no help but feeding.** A night's plan is chosen only at dusk, and never changes. Nothing can be buried in a trial, and no move leaves one before its tenth beetle. Each hunt or meal uses up one beetle and is written down, and no move alters what's written.
 - **Release depends on the exact count of unaided catches.** A night's count starts afresh after each sleep, and goes up by one for a find, and for nothing else. The kit is released exactly when a trial ends with a count of eight or more. A beetle that you buried never counts toward that, and hand-feeding never releases a kit that has fewer.
 - **The reach that the gold is drawn from is true.** For every 5° and each depth, a fed kit with no noise finds the beetle at every 10 cm up to its reach, and misses the next one in the pit.
+- **After a sleep, readiness is within the range that was forecast,** and each end of the range is the readiness after some day's growth. That the notebook shows this very range is only tested.
 - **The advice says when there's no gold.** Between hunts on a practice night, if the reach at the chosen depth gets into the pit at no bearing, the advice is "There's no gold at this depth yet.", and suggests a shallower beetle unless Shallow is chosen. That's while there's a beetle left and the kit can hunt.
 - **No control takes a new kit without a yes,** whether it's Start over, Rescue another kit or one that's added later. That the yes was about that very kit is only tested, and so is the message when a save is refused.
-- **There's always a move to make** until the kit is released, and none afterward. Neither a move nor working out the reach can panic, whatever save was loaded.
+- **There's always a move to make** until the kit is released, and none afterward. No move can panic, and nor can working out the reach, the readiness or a forecast, whatever save was loaded.
 
-The proofs stop there, and say nothing of what's drawn. The compiler also checks that one function writes the save, and only to make a move or to take a new kit.
+The proofs stop there, and say nothing of what's drawn. The compiler also checks that one function writes the save, and only to make a move or to take a new kit, and that setting a finger's aim never writes it.
 
 These are checked at run time:
 
@@ -52,11 +53,13 @@ These are only tested:
 - That a trial has beetles on every side and at every depth, that noise is even-handed, and that each turn has its own luck, which a reload doesn't change.
 - That a day's growth does throw a true map off. The proof only says that it's slight.
 - That an untaught map is wrong all over the pit, and that the ear on the side it leans to never falls behind the other.
+- That the two chances are within their limits. A lesson's is compared with an exact count of all luck, and a trial's with a thousand real trials for each of six kits. An imagined trial ends just as a real one does with the same luck, and what a find would gain is checked against the plain model.
+- That the page's forecasts don't depend on the kit's number or the turn. They're worked out from the ears, map, hunger and lean alone, and are never given the game.
 - That the game can be won. A simulated keeper who works at the gold's edge releases each of eight kits within a week, and five lazier keepers do worse.
 - That the advice never denies gold that's there, that the page gives it for the chosen depth, and that the advice to hand-feed an empty kit, or to sleep after the last beetle, comes first.
-- The page: its figures, readiness, the gold, the fan and the holes, the pointer, touch and keys, saving, which save counts and the message about a refused one, the questions, the choice of depth, two tabs at once, and windows from 320 pixels wide.
+- The page: its figures, readiness, the forecasts, the recommended button, the gold and its two edges, the labels, the fan and the holes, the pointer, a finger's aim and the keys, saving, which save counts and the message about a refused one, the questions, the choice of depth, two tabs at once, and windows from 320 pixels wide.
 
-That a save outlasts a browser's crash was only tried by hand, and a test checks just where it's kept. The message about a refused save is marked as an alert, and no screen reader has been tried on it. Sound is only tested not to break the page, and nobody has listened to it.
+That a save outlasts a browser's crash was only tried by hand, and a test checks just where it's kept. The message about a refused save is marked as an alert, and a lesson's figures as a status, but no screen reader has been tried. Nor has a real phone. Sound is only tested not to break the page, and nobody has listened to it.
 
 ## Where the brief was silent
 
@@ -64,18 +67,20 @@ That a save outlasts a browser's crash was only tried by hand, and a test checks
 - Bearing and depth are learned, from the lag and the difference in loudness between the ears. The kit knows distance from birth, and can feel how far apart its ears stand, which is how a find teaches it about the directions to each side. This is a game's model, and not a zoologist's.
 - The kit wakes with two thirds of a bellyful. A catch adds a third, and any other hunt costs one. At one third it hears worse, and when it's empty it has to be hand-fed, which uses one of the night's beetles, even in a trial.
 - A trial has to be seen through, and its finds teach like any others. Failing one only costs the night.
-- The gold is worked out for a fed kit with no noise, so a beetle near its edge may go either way, and about one in a hundred is missed even well inside. An unsure kit creeps closer before it digs. So the gold can reach a little farther for a deeper, fainter beetle, and can draw in a little when a lesson makes the kit bolder.
+- The gold is worked out for a fed kit with no noise, so a beetle near its edge may go either way, and one 30 cm inside can still be missed four times in ten. An unsure kit creeps closer before it digs. So the gold can reach a little farther for a deeper, fainter beetle, and can draw in a little when a lesson makes the kit bolder.
 - Luck is fixed by the kit and the night, and a move is saved as it's made, so a reload changes nothing. Everyone starts with the same kit, Itri.
 - If another tab goes on to a later night or a new kit while this one is asking whether to end the old one, a yes does nothing. A kit is told by its diary as well as its number, so the Itri of a new game is a new kit too. A tab that has missed another's save catches up at its next move, in place of making it.
 - An earlier build's save counts only when there's no newer one, readable or not.
 - A tab that had read a save before it went bad keeps that kit, with no message, and saves it again at its next move.
 - The ears stop at an adult's 150 mm, by night 19 at the latest. Both may grow 7 mm in one sleep.
 - A new kit starts with Shallow chosen, in every tab that shows it. Otherwise a tab keeps its choice of depth until it's reloaded, from night to night too.
+- A tap just outside the pit counts as its edge, as a click does. A finger that scrolls the page doesn't aim, and a pen buries as a mouse does.
+- While the mouse is over the pit, its aim shows in place of a finger's, with no "Bury here". The arrow keys and Enter go on from a finger's aim, and Escape clears it.
 - Only one kit's diary is kept. So Start over asks first, and so does rescuing another kit after a release. A double click or a held key doesn't answer the question that it opened.
 
 ## The code
 
-- site/src/rules has the rules and their claims, with no vars or views. Begin with game.stet.
+- site/src/rules has the rules and their claims, with no vars or views. Begin with game.stet. The forecasts are in forecast.stet.
 - site/src/play.stet holds the game and its save, and plays each move out as a series of acts.
 - site/src/scene paints the canvas, and site/src/notebook draws the panels beside it.
 
