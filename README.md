@@ -18,7 +18,14 @@ It's written in Stet, whose pages are experimental. It has only been tried in Ch
 - **The two chances are estimates,** in whole percents: within 5 points of the truth for a lesson, and within 10 for a trial. The other figures are exact. A lesson is tried with 1,005 evenly spread lucks, and a trial is imagined 800 times, the same for every kit. So 0% and 100% aren't promises.
 - **Forecasts never know the luck to come,** and weighing makes no move and writes no save.
 - **A finger only aims.** A tap in the pit sets the aim, and "Bury here" buries that beetle, once. A tap outside the pit clears the aim, and so does any move or new kit, in any tab. A tap does nothing when you can't bury.
-- **The picture.** In a window up to 600 pixels wide, a lesson's figures go below the picture, so nothing covers the pit. The pit's labels are at least 10 pixels high, and where there's no gold it has no edge, solid or dashed.
+- **The picture.** A lesson's figures cover neither the pit nor the kit, and the pit doesn't move when they come or go. They're at the top of the sky, or below the picture on a phone. The pit's labels are at least 10 pixels high, and where there's no gold it has no edge, solid or dashed.
+
+## Sending a kit to a friend
+
+- **The Diary gives the kit's number,** and "Copy link" copies the page's own address, with `?kit=7` in place of anything after its path. If the browser won't copy it, the Diary shows the link to copy by hand. A link carries nothing of how the kit was raised, and copying one makes no move and writes no save.
+- **A link gives everyone the same kit,** as it was rescued: night 1, untaught, with Shallow chosen. A first visit still saves nothing until a move, and the kit after it has the next number.
+- **The number is 1 to 999999,** in plain digits with no leading zero. Any other value is ignored, with no message, and so is the rest of the address. If `kit` comes twice, only the first is read. A kit whose number is outside that range has no "Copy link".
+- **A link never replaces a saved game without a yes.** It asks first, as Start over does, and a no keeps the saved kit.
 
 ## The rules
 
@@ -68,7 +75,7 @@ That a save outlasts a browser's crash was only tried by hand, and a test checks
 - The kit wakes with two thirds of a bellyful. A catch adds a third, and any other hunt costs one. At one third it hears worse, and when it's empty it has to be hand-fed, which uses one of the night's beetles, even in a trial.
 - A trial has to be seen through, and its finds teach like any others. Failing one only costs the night.
 - The gold is worked out for a fed kit with no noise, so a beetle near its edge may go either way, and one 30 cm inside can still be missed four times in ten. An unsure kit creeps closer before it digs. So the gold can reach a little farther for a deeper, fainter beetle, and can draw in a little when a lesson makes the kit bolder.
-- Luck is fixed by the kit and the night, and a move is saved as it's made, so a reload changes nothing. Everyone starts with the same kit, Itri.
+- Luck is fixed by the kit and the night, and a move is saved as it's made, so a reload changes nothing. Without a link, everyone starts with the same kit, Itri, who is kit 2.
 - If another tab goes on to a later night or a new kit while this one is asking whether to end the old one, a yes does nothing. A kit is told by its diary as well as its number, so the Itri of a new game is a new kit too. A tab that has missed another's save catches up at its next move, in place of making it.
 - An earlier build's save counts only when there's no newer one, readable or not.
 - A tab that had read a save before it went bad keeps that kit, with no message, and saves it again at its next move.
