@@ -4,11 +4,11 @@ import test_tabs { BrowserTab, TestColor, css, open_tab, wait }
 import ./rules/game { Game }
 
 // Few frames make the tests quick, and the page keeps time by the clock anyway.
-pub fn open_game(saved: Game? = none) -> BrowserTab {
-  tab = open_tab("/")
+pub fn open_game(saved: Game? = none, address: Str = "/", browser: Str = "tab") -> BrowserTab {
+  tab = open_tab(address, browser: browser)
   if saved is some(played) {
     tab.store(:unsent, "fennec", json.encode(played))
-    tab.reload()
+    tab.visit(address)
   }
 
   tab.set_frame_rate(5)
@@ -67,6 +67,10 @@ pub fn is_gold(tab: BrowserTab, bearing: F64, cm: F64) -> Bool {
 pub fn news(tab: BrowserTab) -> Text { tab.texts(css(".caption strong")).join("") }
 
 pub fn advice(tab: BrowserTab) -> Text { tab.texts(css(".caption span")).join("") }
+
+pub fn chosen_depth(tab: BrowserTab) -> Text {
+  tab.attribute(css(".depths [aria-pressed='true']"), "aria-label") else panic("it has no label")
+}
 
 // How many beetles the sky shows as caught, missed, hand-fed and still to come.
 pub fn tally(tab: BrowserTab) -> List<Int> {

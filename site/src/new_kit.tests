@@ -1,14 +1,10 @@
 import json
-import test_tabs { BrowserTab, css, wait }
-import ./helpers { fast_forward, is_gold, news, open_game, tally }
+import test_tabs { css, wait }
+import ./helpers { chosen_depth, fast_forward, is_gold, news, open_game, tally }
 import ./rules/game { Game }
 import ./rules/keepers { Keeper }
 
 with test_tabs
-
-fn chosen_depth(tab: BrowserTab) -> Text {
-  tab.attribute(css(".depths [aria-pressed='true']"), "aria-label") else panic("it has no label")
-}
 
 test "the depth stays from night to night, and a new kit starts on Shallow in every tab" {
   set_time_limit(120s)

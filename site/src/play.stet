@@ -1,10 +1,12 @@
 // The game in hand, and how far the page has got with showing its latest move.
+import router
 import storage
 import widgets/dialog
 import ./sound
 import ./acts { Act }
 import ./rules/game { Game, Move }
 import ./rules/hunt { Hunt, Listen }
+import ./rules/link { LinkNumber }
 import ./rules/survey { Survey }
 
 const first_kit = 2
@@ -24,7 +26,9 @@ live found: Game? = if @saved.is_unreadable {
   @saved.found else @earlier_save.found
 }
 
-pub live current = @found else Game(first_kit)
+pub live linked_kit: LinkNumber? = link.number_in(router.query("kit") else "")
+
+pub live current = @found else Game(@linked_kit else first_kit)
 pub live is_save_refused = @found is none and (@saved.is_unreadable or @earlier_save.is_unreadable)
 
 // This goes up whenever the tab comes to another kit, whichever tab took it.
