@@ -7,16 +7,17 @@ import ./notebook/map_chart { MapChart }
 import ./notebook/readiness { Readiness }
 import ./play
 import ./scoreboard { Scoreboard }
+import ./sharing
 import ./stage { Stage }
 
 // No handler can change the saved game, except by making a move or taking a new kit.
-claim never uses Storage.set except [play.make, play.rescue_another]
+claim never uses Storage.set except [play.make, play.rescue]
 
 // Nor can it skip the check that it's replacing the game that this tab has seen.
 claim never uses Storage.set except [play.save]
 
 // And a new kit is never taken without a yes.
-claim before play.rescue_another() { dialog.confirm returned true }
+claim before play.rescue(_) { dialog.confirm returned true }
 
 view Page() {
   <main class="dark" on.keydown={toolbar.press_key(event)}>

@@ -1,7 +1,8 @@
 import json
-import test_tabs { BrowserTab, css, role }
-import ./helpers { chosen_depth, give_lesson, news, open_game }
+import test_tabs { BrowserTab, css, role, wait }
+import ./helpers { chosen_depth, give_lesson, news, open_game, tally }
 import ./rules/game { Game }
+import ./rules/keepers { Keeper }
 
 with test_tabs
 
@@ -11,11 +12,17 @@ fn has_no_save(tab: BrowserTab) -> Bool {
   tab.stored_keys(:unsent).is_empty() and tab.stored_keys(:local).is_empty()
 }
 
+fn is_asking(tab: BrowserTab) -> Bool { tab.is_visible("Take a new kit") }
+
+fn has_saved(tab: BrowserTab, played: Game) -> Bool {
+  tab.stored(:unsent, "fennec") == some(json.encode(played))
+}
+
 fn expect_rescued(tab: BrowserTab, name: Str, error: Str) {
   expect news(tab) == "{name} is an orphan, and digs in all the wrong places."
   expect notebook(tab) == ["{error}° off", "0%"]
   expect tab.is_visible("Night 1 · Practice") and chosen_depth(tab) == "Shallow"
-  expect tab.count(css("dialog[open]")) == 0
+  expect not is_asking(tab)
 }
 
 test "on a first visit a link gives its kit, and saves nothing until a move" {
@@ -78,7 +85,7 @@ test "the kit after a linked one has the next number" {
   number = each(7, 999_999)
   tab = open_game(address: "/?kit={number}")
   for label in ["Diary", "Start over", "Take a new kit"] { tab.click(label) }
-  expect tab.stored(:unsent, "fennec") == some(json.encode(Game(number + 1)))
+  expect has_saved(tab, Game(number + 1))
 }
 
 test "a link gives its kit in place of a refused save, which is reported and left alone" {
@@ -88,4 +95,91 @@ test "a link gives its kit in place of a refused save, which is reported and lef
   expect_rescued(tab, "Sahel", "16.6")
   expect tab.is_visible("Your saved game couldn't be read, so this is a new one.")
   expect tab.stored(:unsent, "fennec") == some("nonsense")
+}
+
+test "a link asks before it replaces a saved game, even one of the same number" {
+  set_time_limit(120s)
+  saved = each(Game(3), Keeper.careful.game_at_dusk(7, 3), Keeper.careful.game_at_dusk(2, 9))
+  tab = open_game(saved: saved, address: "/?kit=7")
+  expect tab.is_visible("Start over with kit 7?") and has_saved(tab, saved)
+  tab.click("Take a new kit")
+  expect_rescued(tab, "Sahel", "16.6")
+  expect has_saved(tab, Game(7)) and tab.address() == "/"
+}
+
+test "a no keeps the saved kit, and a reload asks again only until there's an answer" {
+  set_time_limit(120s)
+  saved = Keeper.careful.game_at_dusk(2, 3)
+  tab = open_game(saved: saved, address: "/?kit=7")
+  tab.reload()
+  expect tab.is_visible(
+    "The link gives you a newly rescued Sahel, and your diary of Itri won't be kept."
+  )
+
+  // Enter is a no too, so that a key that's still down from opening the link does no harm.
+  tab.press(each("escape", "enter"))
+  for _ in 0..2 {
+    expect not is_asking(tab) and has_saved(tab, saved) and tab.is_visible("Night 3 · Dusk")
+    tab.reload()
+  }
+}
+
+test "a link asks about an earlier build's save too" {
+  tab = open_game()
+  tab.store(:local, "fennec", json.encode(Game(3)))
+  tab.visit("/?kit=7")
+  tab.click("Cancel")
+  expect news(tab).starts_with("Tiziri") and tab.stored_keys(:unsent).is_empty()
+}
+
+test "there's no question if the value is ignored, or the save is already the link's kit" {
+  set_time_limit(120s)
+  tab = open_game(saved: Game(7), address: each("/?kit=7", "/?kit=03"))
+  expect_rescued(tab, "Sahel", "16.6")
+  expect has_saved(tab, Game(7))
+}
+
+test "a reload after a move carries on with a linked kit, in every tab that opened the link" {
+  set_time_limit(120s)
+  (tab, other) = (open_game(address: "/?kit=7"), open_game(address: "/?kit=7"))
+  tab.click("Hand-feed")
+  wait(400ms)
+  for either in [tab, other] {
+    either.reload()
+    expect news(either) == "Sahel takes the beetle from your fingers." and not is_asking(either)
+  }
+}
+
+test "the link stays in the address while the game can't be saved" {
+  tab = open_game(address: "/?kit=7")
+  tab.set_storage_full(true)
+  tab.click("Hand-feed")
+  expect tally(tab) == [0, 0, 1, 5] and not is_asking(tab) and tab.address() == "/?kit=7"
+}
+
+test "a linked kit that isn't saved yet can't wipe out what another tab has saved since" {
+  set_time_limit(120s)
+  is_heard = each(true, false)
+  theirs = Keeper.careful.game_at_dusk(3, 4)
+  tab = open_game(address: "/?kit=7")
+  tab.store(:unsent, "fennec", json.encode(theirs), is_heard: is_heard)
+  if not is_heard { tab.click("Hand-feed") }
+  expect has_saved(tab, theirs) and news(tab).starts_with("Tiziri")
+}
+
+test "a yes to a link does nothing once another tab has taken a new kit" {
+  set_time_limit(120s)
+  tab = open_game(saved: Keeper.careful.game_at_dusk(2, 3), address: "/?kit=7")
+  tab.store(:unsent, "fennec", json.encode(Game(3)), is_heard: each(true, false))
+  tab.click("Take a new kit")
+  expect has_saved(tab, Game(3)) and news(tab).starts_with("Tiziri")
+}
+
+test "a linked kit starts on Shallow in another tab that had the same kit" {
+  set_time_limit(120s)
+  other = open_game(saved: Game(7))
+  for label in ["Hand-feed", "Deep"] { other.click(label) }
+  open_game(address: "/?kit=7").click("Take a new kit")
+  wait(400ms)
+  expect_rescued(other, "Sahel", "16.6")
 }

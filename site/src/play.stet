@@ -29,6 +29,7 @@ live found: Game? = if @saved.is_unreadable {
 pub live linked_kit: LinkNumber? = link.number_in(router.query("kit") else "")
 
 pub live current = @found else Game(@linked_kit else first_kit)
+pub live is_saved = @found is not none and not @saved.has_failed
 pub live is_save_refused = @found is none and (@saved.is_unreadable or @earlier_save.is_unreadable)
 
 // This goes up whenever the tab comes to another kit, whichever tab took it.
@@ -84,6 +85,10 @@ pub fn toggle_hurry() { @is_hurried = not @is_hurried }
 pub action offer_new_kit(question: Text, detail: Text) {
   skip if running
 
+  await ask_for_kit(@current.kit_number +% 1, question, detail)
+}
+
+pub fn ask_for_kit(kit_number: Int, question: Text, detail: Text) {
   asked_about = @kit_changes
   if await dialog.confirm(
     question,
@@ -92,12 +97,12 @@ pub action offer_new_kit(question: Text, detail: Text) {
     is_destructive: true,
   ) {
     // Another tab may have taken a new kit while the question was open.
-    if @kit_changes == asked_about { rescue_another() }
+    if @kit_changes == asked_about { rescue(kit_number) }
   }
 }
 
-fn rescue_another() {
-  if save(Game(@current.kit_number +% 1)) { drop_the_show() }
+fn rescue(kit_number: Int) {
+  if save(Game(kit_number)) { drop_the_show() }
 }
 
 // If the save has changed since this tab last heard of it, this catches up instead, and returns
