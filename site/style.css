@@ -198,6 +198,9 @@ dl.reading { display: grid; grid-template-columns: 1fr auto; gap: 0 }
 dialog.leaf { width: min(44rem, 100vw - 24px); max-width: none }
 .leaf h2 { font-size: 1.5rem; outline: none }
 .leaf dl.shortcuts { display: grid; grid-template-columns: repeat(auto-fit, minmax(10rem, 1fr)); gap: 0 24px }
+.kit-link { display: flex; flex-wrap: wrap; align-items: center; gap: 8px 12px }
+.kit-link p { margin: 0; color: var(--faint) }
+.kit-link code { color: var(--ink); overflow-wrap: anywhere; user-select: all }
 .guide { display: grid; gap: 12px; padding: 0 }
 .guide li { display: flex; gap: 14px; margin: 0 }
 .guide svg { flex: none; width: 22px; height: 22px; color: var(--gold) }

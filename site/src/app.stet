@@ -7,8 +7,10 @@ import ./notebook/map_chart { MapChart }
 import ./notebook/readiness { Readiness }
 import ./play
 import ./scoreboard { Scoreboard }
-import ./sharing
+import ./sharing { BrowserCopier, Copier }
 import ./stage { Stage }
+
+with Copier = BrowserCopier {}
 
 // No handler can change the saved game, except by making a move or taking a new kit.
 claim never uses Storage.set except [play.make, play.rescue]

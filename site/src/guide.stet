@@ -67,5 +67,13 @@ pub view Guide() {
         " Five nights is good keeping."
       </p>
     </li>
+    <li>
+      <Icon name={icons.link}/>
+      <p>
+        <b>"Send a friend your kit."</b>
+        " Copy link, in the Diary, gives them the same kit on night 1, untaught and with the same"
+        " luck, to try to beat you. A link asks before it takes the place of a saved kit."
+      </p>
+    </li>
   </ul>
 }

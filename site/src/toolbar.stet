@@ -9,6 +9,7 @@ import ./guide { Guide }
 import ./narration { name_of }
 import ./play
 import ./rules/ground { Depth }
+import ./sharing { KitLink }
 
 type Shortcut = choose(Depth) | hand_feed | hurry | help
 
@@ -78,6 +79,7 @@ view GuideDialog() {
 view DiaryDialog() {
   <dialog.Dialog class="leaf" aria-label="The kit's diary" on.close={@open_sheet = none}>
     <h2>"{name_of(play.shown)}'s diary"</h2>
+    <KitLink key={play.shown.kit_number} kit_number={play.shown.kit_number}/>
     <Diary/>
     <footer>
       <button on.click={start_over()}>"Start over"</button>

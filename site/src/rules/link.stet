@@ -2,6 +2,9 @@
 
 pub type LinkNumber = Int where 1 <= it <= 999_999
 
+// `page` is the page's address, up to the end of its path.
+pub fn address_of(page: Str, number: LinkNumber) -> Text { "{page}?kit={number}" }
+
 // Reads the value of a link's `kit`.
 pub fn number_in(value: Str) -> LinkNumber? {
   claim never panics
