@@ -18,7 +18,7 @@ It's written in Stet, whose pages are experimental. It has only been tried in Ch
 - **The two chances are estimates,** in whole percents: within 5 points of the truth for a lesson, and within 10 for a trial. The other figures are exact. A lesson is tried with 1,005 evenly spread lucks, and a trial is imagined 800 times, the same for every kit. So 0% and 100% aren't promises.
 - **Forecasts never know the luck to come,** and weighing makes no move and writes no save.
 - **A finger only aims.** A tap in the pit sets the aim, and "Bury here" buries that beetle, once. A tap outside the pit clears the aim, and so does any move or new kit, in any tab. A tap does nothing when you can't bury.
-- **The picture.** A lesson's figures cover neither the pit nor the kit, and the pit doesn't move when they come or go. They're at the top of the sky, or below the picture on a phone. The pit's labels are at least 10 pixels high, and where there's no gold it has no edge, solid or dashed.
+- **The picture.** A lesson's figures cover neither the pit nor the kit, and the pit doesn't move when they come or go. They're at the top of the sky, or below the picture on a phone, which is a window up to 600 pixels wide, or up to 960 wide and 500 high. The pit's labels are at least 10 pixels high, and where there's no gold it has no edge, solid or dashed.
 
 ## Sending a kit to a friend
 
@@ -91,4 +91,4 @@ That a save outlasts a browser's crash was only tried by hand, and a test checks
 - site/src/play.stet holds the game and its save, and plays each move out as a series of acts.
 - site/src/scene paints the canvas, and site/src/notebook draws the panels beside it.
 
-The page uses Stet's look, icons, dialogs, shortcuts and data table. It leaves out toasts, since the news under the picture and the message about a refused save both have to stay until the next move, and then go. It leaves out tooltips, since they belong to an element, and the tag that describes a lesson follows a point on the canvas.
+The page uses Stet's look, icons, dialogs, shortcuts and data table. It leaves out toasts, since the news under the picture and the message about a refused save both have to stay until the next move, and then go. It leaves out tooltips, since they belong to an element, and the tag that describes a lesson is about a point on the canvas.

@@ -44,17 +44,20 @@ main {
 }
 
 .theater { align-self: start; border-radius: 16px; overflow: hidden; background: var(--panel) }
-.stage { position: relative }
+.stage { position: relative; container-type: inline-size }
 canvas { display: block; width: 100%; height: auto; aspect-ratio: 960 / 620 }
 canvas.aiming { cursor: pointer }
 canvas:focus-visible { outline: 2px solid var(--gold); outline-offset: -7px }
 
+/* The kit can stray outside the pit, but even a grown one's ears never reach the top of the sky. */
 .lesson-tag {
   position: absolute;
+  top: 1cqw;
+  left: 50%;
   display: grid;
   margin: 0;
   padding: 4px 10px;
-  translate: 0 calc(-100% - 26px);
+  translate: -50%;
   border-radius: 8px;
   background: #0f0d22c8;
   font-size: 0.75rem;
@@ -103,15 +106,16 @@ main.dark .forecast { color: var(--gold) }
 }
 
 .scoreboard :is(h1, p, ol) { margin: 0; padding: 0; color: var(--ink) }
-.scoreboard h1 { font-size: 1.75rem }
+/* In a narrow picture the title and the beetles shrink, to leave room for a lesson's tag between them. */
+.scoreboard h1 { font-size: min(1.75rem, 5cqw - 12px) }
 .tally { display: grid; align-content: start; justify-items: end; gap: 6px }
-.beetles { display: flex; gap: 5px; list-style: none }
+.beetles { display: flex; gap: min(5px, 0.7cqw); list-style: none }
 
 .beetles li {
   display: grid;
   place-items: center;
-  width: 30px;
-  height: 30px;
+  width: min(30px, 4cqw);
+  height: min(30px, 4cqw);
   margin: 0;
   border: 1px solid #c8ffe060;
   border-radius: 50%;
@@ -217,6 +221,11 @@ dialog.leaf { width: min(44rem, 100vw - 24px); max-width: none }
   .notebook { display: grid; grid-template-columns: repeat(auto-fit, minmax(230px, 1fr)) }
 }
 
+/* A phone's sky is too small for a lesson's tag, or scrolled out of sight if it's held sideways. */
+@media (max-width: 600px), (max-width: 960px) and (max-height: 500px) {
+  .lesson-tag { position: static; padding: 8px 12px; translate: none; border-radius: 0; font-size: 0.85rem }
+}
+
 /* On a phone the sky is too small to write on, so the scoreboard goes above it. */
 @media (max-width: 600px) {
   main { padding: 0 0 14px }
@@ -232,8 +241,6 @@ dialog.leaf { width: min(44rem, 100vw - 24px); max-width: none }
   .belly { font-size: 0.7rem }
   .belly i { width: 8px }
   .refused-save { top: 4px; padding: 3px 8px; font-size: 0.8rem; line-height: 1.3 }
-  /* A tag would hide most of so small a pit, so it goes below the picture. */
-  .lesson-tag { position: static; padding: 8px 12px; translate: none; transform: none !important; border-radius: 0; font-size: 0.85rem }
   .controls { padding-inline: 12px }
   .caption { min-height: 5.6rem }
   .caption strong { font-size: 1.1rem }

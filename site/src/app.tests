@@ -122,7 +122,7 @@ test "the keyboard can bury any beetle" {
   expect tab.stored(:unsent, "fennec") == some(json.encode(played))
 }
 
-test "the keyboard can put the aim away, to see the sand under its tag" {
+test "the keyboard can put the aim away" {
   tab = open_game()
   tab.press_in(css("canvas"), "down")
   expect tab.count(css(".lesson-tag")) == 1

@@ -1,5 +1,5 @@
 import test_tabs { BrowserTab, css, wait }
-import ./helpers { aim_at, fast_forward, open_game, tap_sand }
+import ./helpers { aim_at, fast_forward, open_game, pixel_of, tap_sand }
 import ./rules/keepers { Keeper }
 
 with test_tabs
@@ -66,6 +66,45 @@ test "at any width, Bury here fits, and its coming doesn't move the pit" {
     expect tab.bounding_box(css("canvas")) == picture
     tap_sand(tab, 150.0, 200.0)
   }
+}
+
+// A grown kit's ears reach this far up the picture's 620 units when it's level with its lookout.
+// It never goes farther back than that, and all of the pit is lower still.
+const highest_ear = 135.0
+
+test "above 600 pixels a lesson's figures cover neither the pit, the kit nor any other words" {
+  set_time_limit(120s)
+  (width, height) = each((1280, 800), (820, 1180), (601, 740), (961, 740), (1280, 600))
+  tab = open_game()
+  tab.store(:unsent, "fennec", "nonsense")
+  tab.resize(width, height)
+  picture = tab.bounding_box(css("canvas"))
+  expect picture.y >= 0.0 and picture.y + picture.height <= F64(height)
+  words = tab.bounding_boxes(css(".scoreboard > *, .refused-save"))
+  expect words.size == 3
+
+  for (bearing, cm) in [(0.0, 150.0), (-70.0, 80.0), (70.0, 80.0), (-70.0, 300.0), (70.0, 300.0)] {
+    aim_at(tab, bearing, cm)
+    tag = tab.bounding_box(css(".lesson-tag"))
+    expect tab.texts(css(".lesson-tag *")).size == 4 and tab.bounding_box(css("canvas")) == picture
+    expect picture.y <= tag.y
+    expect tag.y + tag.height <= picture.y + picture.height * highest_ear / 620.0
+    expect not words.any(part => part.overlaps(tag))
+  }
+
+  // A deep beetle's tag is the widest.
+  tab.press("3")
+  expect not words.any(part => part.overlaps(tab.bounding_box(css(".lesson-tag"))))
+}
+
+test "on a phone held sideways, a lesson's figures are next to the pit, and both fit the window" {
+  tab = open_game()
+  tab.resize(844, 390)
+  tab.press_in(css("canvas"), "enter")
+  (picture, tag) = (tab.bounding_box(css("canvas")), tab.bounding_box(css(".lesson-tag")))
+  (_, top_of_pit) = pixel_of(tab, 70.0, 75.0)
+  expect picture.y + picture.height <= tag.y
+  expect tag.y + tag.height - (picture.y + top_of_pit) <= 390.0
 }
 
 test "the whole notebook fits a laptop's window" {

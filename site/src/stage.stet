@@ -94,17 +94,8 @@ pub view Stage() {
 
 view LessonTag(lesson: Lesson) {
   (beetle, after) = (lesson.beetle, lesson.if_found)
-  point = geometry.point_of(beetle.spot())
 
-  // The tag is drawn back by the same share of its own width, which keeps it inside the picture.
-  percent_across = point.x * 100.0 / width
-
-  <p
-    class="lesson-tag"
-    style.left="{percent_across}%"
-    style.transform="translateX({-percent_across}%)"
-    style.top="{point.y * 100.0 / height}%"
-  >
+  <p class="lesson-tag">
     <b>"{narration.direction(beetle.bearing)}, {(F64(beetle.distance) / 100.0).to_fixed(1)} m"</b>
     <span>
       "A find corrects aim {aim_lesson(beetle.distance)}%, depth {depth_lesson(beetle.depth)}%"
