@@ -43,14 +43,15 @@ These are proved, for every move on every night:
 - **The reach that the gold is drawn from is true.** For every 5° and each depth, a fed kit with no noise finds the beetle at every 10 cm up to its reach, and misses the next one in the pit.
 - **After a sleep, readiness is within the range that was forecast,** and each end of the range is the readiness after some day's growth. That the notebook shows this very range is only tested.
 - **The advice says when there's no gold.** Between hunts on a practice night, if the reach at the chosen depth gets into the pit at no bearing, the advice is "There's no gold at this depth yet.", and suggests a shallower beetle unless Shallow is chosen. That's while there's a beetle left and the kit can hunt.
-- **No control takes a new kit without a yes,** whether it's Start over, Rescue another kit or one that's added later. That the yes was about that very kit is only tested, and so is the message when a save is refused.
+- **No control takes a new kit without a yes,** whether it's Start over, Rescue another kit or one that's added later, and nor does opening a link save its kit without one. That the yes was about that very kit is only tested, and so is that a link's kit shows unasked only when there's no saved game, and the message when a save is refused.
+- **A link's value gives a number exactly when it's that number in plain digits,** from 1 to 999999, with no leading zero. Finding that value in the address is only tested.
 - **There's always a move to make** until the kit is released, and none afterward. No move can panic, and nor can working out the reach, the readiness or a forecast, whatever save was loaded.
 
-The proofs stop there, and say nothing of what's drawn. The compiler also checks that one function writes the save, and only to make a move or to take a new kit, and that setting a finger's aim never writes it.
+The proofs stop there, and say nothing of what's drawn. The compiler also checks that one function writes the save, and only to make a move or to take a new kit, and that neither setting a finger's aim nor copying a link writes it.
 
 These are checked at run time:
 
-- A save is checked as it's loaded. One that can't be read, has too many turns tonight or has a number outside its limits gives a new game with Itri. The page then says "Your saved game couldn't be read, so this is a new one.", to a screen reader too, until a move is made or a new kit is taken in any tab. Until then the refused save is left as it is. One that was edited by hand and keeps to those limits is believed.
+- A save is checked as it's loaded. One that can't be read, has too many turns tonight or has a number outside its limits gives a new game with Itri, or with a link's kit. The page then says "Your saved game couldn't be read, so this is a new one.", to a screen reader too, until a move is made or a new kit is taken in any tab. Until then the refused save is left as it is. One that was edited by hand and keeps to those limits is believed.
 - A new kit's map is checked against the same limits.
 
 These are only tested:
@@ -64,9 +65,10 @@ These are only tested:
 - That the page's forecasts don't depend on the kit's number or the turn. They're worked out from the ears, map, hunger and lean alone, and are never given the game.
 - That the game can be won. A simulated keeper who works at the gold's edge releases each of eight kits within a week, and five lazier keepers do worse.
 - That the advice never denies gold that's there, that the page gives it for the chosen depth, and that the advice to hand-feed an empty kit, or to sleep after the last beetle, comes first.
-- The page: its figures, readiness, the forecasts, the recommended button, the gold and its two edges, the labels, the fan and the holes, the pointer, a finger's aim and the keys, saving, which save counts and the message about a refused one, the questions, the choice of depth, two tabs at once, and windows from 320 pixels wide.
+- Links: that a linked kit is the very kit that Start over comes to, what's copied, and the question when there's a saved game. A stand-in plays the browser that won't copy.
+- The page: its figures, where a lesson's are put, readiness, the forecasts, the recommended button, the gold and its two edges, the labels, the fan and the holes, the pointer, a finger's aim and the keys, saving, which save counts and the message about a refused one, the questions, the choice of depth, two tabs at once, and windows from 320 pixels wide.
 
-That a save outlasts a browser's crash was only tried by hand, and a test checks just where it's kept. The message about a refused save is marked as an alert, and a lesson's figures as a status, but no screen reader has been tried. Nor has a real phone. Sound is only tested not to break the page, and nobody has listened to it.
+That a save outlasts a browser's crash was only tried by hand, and a test checks just where it's kept. The message about a refused save is marked as an alert, and a lesson's figures and the answer to "Copy link" as a status, but no screen reader has been tried. Nor has a real phone. Sound is only tested not to break the page, and nobody has listened to it.
 
 ## Where the brief was silent
 
@@ -84,11 +86,14 @@ That a save outlasts a browser's crash was only tried by hand, and a test checks
 - A tap just outside the pit counts as its edge, as a click does. A finger that scrolls the page doesn't aim, and a pen buries as a mouse does.
 - While the mouse is over the pit, its aim shows in place of a finger's, with no "Bury here". The arrow keys and Enter go on from a finger's aim, and Escape clears it.
 - Only one kit's diary is kept. So Start over asks first, and so does rescuing another kit after a release. A double click or a held key doesn't answer the question that it opened.
+- A link asks about any saved game but its own kit as it was rescued. So `?kit=2` offers a fresh Itri to someone who's raising Itri. A yes saves the new kit at once.
+- Once a link's question is answered, or on a first visit once any tab has saved a game, the address loses everything after its path. So a reload carries on with the saved game, and doesn't ask again.
 
 ## The code
 
 - site/src/rules has the rules and their claims, with no vars or views. Begin with game.stet. The forecasts are in forecast.stet.
 - site/src/play.stet holds the game and its save, and plays each move out as a series of acts.
+- site/src/sharing.stet copies a link, and asks about one that's opened.
 - site/src/scene paints the canvas, and site/src/notebook draws the panels beside it.
 
-The page uses Stet's look, icons, dialogs, shortcuts and data table. It leaves out toasts, since the news under the picture and the message about a refused save both have to stay until the next move, and then go. It leaves out tooltips, since they belong to an element, and the tag that describes a lesson is about a point on the canvas.
+The page uses Stet's look, icons, dialogs, shortcuts and data table. It leaves out toasts, since the news under the picture and the message about a refused save both have to stay until the next move, and then go, and a link to copy by hand has to stay in the Diary. It leaves out tooltips, since they belong to an element, and the tag that describes a lesson is about a point on the canvas.

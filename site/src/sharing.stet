@@ -28,6 +28,7 @@ pub view KitLink(kit_number: Int) {
 
   action copy_link(number: LinkNumber) {
     skip if running
+
     claim never uses Storage.set
 
     @outcome = none
@@ -66,7 +67,8 @@ task open_link {
     await play.ask_for_kit(number, "Start over with kit {number}?", detail)
   }
 
-  // From then on a reload should carry on with the saved game, and not ask to replace it.
+  // Taking the link out of the address lets a reload carry on with the saved game, unasked. The
+  // router can't go to a path that begins with two slashes, so there a reload asks again.
   await until play.is_saved
   router.replace(Href.on_this_site(window.location.pathname) else return)
 }
