@@ -29,25 +29,28 @@ It's written in Stet, whose pages are experimental. It has only been tried in Ch
 
 ## The rules
 
+The kit tells a rustle's bearing by its *lag*, which is how much sooner one ear hears it, and its depth by the difference in loudness. For each direction, its *map* remembers the lag to expect, a sense of depth, and how much it doubts itself. Its *reach* is how far out it finds beetles, which the page draws as the gold.
+
 These are proved, for every move on every night:
 
-- **The kit digs at its best estimate.** It searches its map outward from straight ahead until its memories reach the lag that it heard between its ears, and picks the nearest of those. So a sound with a more easterly lag is never placed farther west. The depth is the whole centimeter that best fits the loudness. The hole is the one that its last listen calls for. The hunt that a move returns and counts is that very hunt, made with tonight's ears, map and hunger.
-- **It moves to listen again when it's too unsure.** Its fan is its doubt plus the sound's blur, of which 70% is left at the second rustle and 50% at the third. It digs exactly when the fan is within ±10°, moves only after a wider fan, and gives up only after the third and last rustle.
-- **Only finding a beetle corrects its map.** A miss, a hand-fed meal and a day's sleep all leave the map as it was. A find is a hole within 22 cm of the beetle that stops no more than 4 cm short.
-- **A find corrects the map around that direction.** At the beetle's bearing, the lag and the sense of depth move toward what was heard, by shares that depend only on the beetle's distance and depth, and the doubt falls by half the lag's share. Nowhere does the doubt grow, or the sense of depth move away from what was heard. Nothing changes 35° or more away.
-- **A find never leads a memory astray by more than noise can,** even when the kit is hungry. In every direction, its remembered lag ends no farther from the truth than it was, and nearer within 30° of the beetle, or else within 4.5° of the truth. Its sense of depth ends no farther either, or else within 7%. That's about the map, and not about each later guess: where the map is still far wrong, a guess can get worse before it gets better. This proof takes it as given that the beetle's bearing and distance are measured truly from the lookout, which a test tries at every place in the pit.
-- **The ears keep growing,** by 5 to 9 mm a sleep, until they reach 150 mm. A day's growth shifts any lag in the pit by less than 6°, and the sense of depth by less than 5%.
+- **The kit digs at its best estimate,** made with tonight's ears, map and hunger, from its last listen. For the bearing, it turns from straight ahead until its map gets to the lag that it heard, and takes the best fit so far. So a sound with a more easterly lag is never placed farther west. The depth is the whole centimeter that best fits the loudness.
+- **It moves to listen again when it's too unsure.** Its fan is its doubt plus the sound's blur, and narrows to 70% of that at the second rustle and 50% at the third. It digs exactly when the fan is within ±10°. Otherwise it moves, or after the third rustle gives up.
+- **Only finding a beetle corrects its map.** A miss, a hand-fed meal and a sleep all leave the map as it was. A find is a hole within 22 cm of the beetle that stops no more than 4 cm short.
+- **A find corrects the map around that direction,** and changes nothing 35° or more away. At the beetle's bearing, the lag and the sense of depth move toward what was heard, and the doubt falls, each by a share that depends only on the beetle's distance and depth. Nowhere does the doubt grow.
+- **A find never makes a memory worse, beyond a little noise,** even when the kit is hungry. Each remembered lag ends within 4.5° of the truth, or else no farther from it than before, and nearer if it's within 30° of the beetle. Each sense of depth ends within 7%, or else no farther. **That isn't proved of the kit's aim.** A find can make its aim worse, even at that beetle's own bearing, as REVIEWS.md shows.
+- **The ears keep growing,** by 5 to 9 mm a sleep, until they reach 150 mm. A day's growth shifts any lag in the pit by less than 6°, and how deep a beetle sounds by less than 5%.
 - **Hunger.** The kit wakes with two thirds of a bellyful. A catch adds a third, any other hunt costs one, and hand-feeding fills it. At one third every rustle is less distinct, and when it's empty it can't hunt.
-- **A trial is seen through, with no help but feeding.** A night's plan is chosen only at dusk, and never changes. Nothing can be buried in a trial, and no move leaves one before its tenth beetle. Each hunt or meal uses up one beetle and is written down, and no move alters what's written.
-- **Release depends on the exact count of unaided catches.** A night's count starts afresh after each sleep, and goes up by one for a find, and for nothing else. The kit is released exactly when a trial ends with a count of eight or more. A beetle that you buried never counts toward that, and hand-feeding never releases a kit that has fewer.
-- **The reach that the gold is drawn from is true.** For every 5° and each depth, a fed kit with no noise finds the beetle at every 10 cm up to its reach, and misses the next one in the pit.
-- **After a sleep, readiness is within the range that was forecast,** and each end of the range is the readiness after some day's growth. That the notebook shows this very range is only tested.
-- **The advice says when there's no gold.** Between hunts on a practice night, if the reach at the chosen depth gets into the pit at no bearing, the advice is "There's no gold at this depth yet.", and suggests a shallower beetle unless Shallow is chosen. That's while there's a beetle left and the kit can hunt.
-- **No control takes a new kit without a yes,** whether it's Start over, Rescue another kit or one that's added later, and nor does opening a link save its kit without one. That the yes was about that very kit is only tested, and so is that a link's kit shows unasked only when there's no saved game, and the message when a save is refused.
+- **A trial is seen through, with no help but feeding.** You choose practice or a trial only at dusk, and can't change it. Nothing can be buried in a trial, and no move ends one before its tenth beetle. Each hunt or meal uses up one beetle and goes in the diary, which no move rewrites.
+- **Release depends on the exact count of unaided catches.** The kit is released exactly when a trial ends with eight or more finds that night. Neither a beetle that you buried nor a hand-fed meal ever counts.
+- **The kit's reach is true when it's fed and there's no noise.** For every 5° and each depth, it finds the beetle at every 10 cm up to its reach, and misses the next one in the pit.
+- **After a sleep, readiness is within the range that was forecast,** and some day's growth would give each end of the range.
+- **The advice says when there's no gold.** If you could bury a beetle, but the kit has no reach in the pit at the chosen depth, the advice is "There's no gold at this depth yet." It suggests a shallower beetle too, unless Shallow is chosen.
+- **No new kit is taken without a yes.** It's proved that the step which saves a new kit always follows a yes, for Start over, Rescue another kit and a link. The rest is only tested: that the yes was about that very kit, that a move never saves another kit, and that a new kit shows unasked only when there's no saved game that can be read.
 - **A link's value gives a number exactly when it's that number in plain digits,** from 1 to 999999, with no leading zero. Finding that value in the address is only tested.
-- **There's always a move to make** until the kit is released, and none afterward. No move can panic, and nor can working out the reach, the readiness or a forecast, whatever save was loaded.
+- **There's always a move to make** until the kit is released, and none afterward.
+- **The rules can't panic** in making a move, or in working out the reach, the readiness or a chance, whatever save was loaded.
 
-The proofs stop there, and say nothing of what's drawn. The compiler also checks that one function writes the save, and only to make a move or to take a new kit, and that neither setting a finger's aim nor copying a link writes it.
+The proofs stop there. That the page draws and saves the rules' answers is only tested. The compiler does check that just one function writes the save, that only making a move or taking a new kit calls it, and that neither setting a finger's aim nor copying a link does.
 
 These are checked at run time:
 
@@ -56,8 +59,9 @@ These are checked at run time:
 
 These are only tested:
 
-- The trigonometry that turns a bearing and a distance into a place, and back. The claims share it with the code.
-- Exactly what each ear hears, where the kit steps, how large a lesson's shares are, and how much it teaches about neighboring directions. A plain model checks these, with games of up to 25 nights for the lessons.
+- The trigonometry that turns a bearing and a distance into a place, and back. The proofs take it on trust, and a test tries it at every place in the pit.
+- Exactly what each ear hears, how far off a beetle seems, where the kit steps, how large a lesson's shares are, and how much it teaches about neighboring directions. A plain model checks these, with games of up to 25 nights for the lessons.
+- How readiness and the "° off" figure are worked out.
 - That a trial has beetles on every side and at every depth, that noise is even-handed, and that each turn has its own luck, which a reload doesn't change.
 - That a day's growth does throw a true map off. The proof only says that it's slight.
 - That an untaught map is wrong all over the pit, and that the ear on the side it leans to never falls behind the other.
@@ -76,7 +80,7 @@ That a save outlasts a browser's crash was only tried by hand, and a test checks
 - Bearing and depth are learned, from the lag and the difference in loudness between the ears. The kit knows distance from birth, and can feel how far apart its ears stand, which is how a find teaches it about the directions to each side. This is a game's model, and not a zoologist's.
 - The kit wakes with two thirds of a bellyful. A catch adds a third, and any other hunt costs one. At one third it hears worse, and when it's empty it has to be hand-fed, which uses one of the night's beetles, even in a trial.
 - A trial has to be seen through, and its finds teach like any others. Failing one only costs the night.
-- The gold is worked out for a fed kit with no noise, so a beetle near its edge may go either way, and one 30 cm inside can still be missed four times in ten. An unsure kit creeps closer before it digs. So the gold can reach a little farther for a deeper, fainter beetle, and can draw in a little when a lesson makes the kit bolder.
+- The gold is worked out for a fed kit with no noise, so a beetle near its edge may go either way, and now and then one 40 cm inside is missed more often than not. An unsure kit creeps closer before it digs. So the gold can reach a little farther for a deeper, fainter beetle, and can draw in a little when a lesson makes the kit bolder.
 - Luck is fixed by the kit and the night, and a move is saved as it's made, so a reload changes nothing. Without a link, everyone starts with the same kit, Itri, who is kit 2.
 - If another tab goes on to a later night or a new kit while this one is asking whether to end the old one, a yes does nothing. A kit is told by its diary as well as its number, so the Itri of a new game is a new kit too. A tab that has missed another's save catches up at its next move, in place of making it.
 - An earlier build's save counts only when there's no newer one, readable or not.
