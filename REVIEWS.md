@@ -39,3 +39,29 @@ I drove the built page in real Chromium, by mouse, touch and keys. I tried 16 od
 
 - **Should a trial wait while a link's question is open?** I opened `?kit=7` over a trial that had just begun, and left the question for a minute. All ten hunts were played and saved behind it, and the kit went home. So the keeper misses the ending, and can't hand-feed meanwhile.
 - **Should the gold allow for noise?** The worst that I found was a deep beetle 43 cm inside the gold, which a fed kit finds 27% of the time. The lesson's figures do give that chance, but the Guide warns of luck only near the gold's edge.
+
+## 2027-01-08, a second look, at c64f0cf
+
+I looked where the review above didn't. The code is the same, so its bugs still stand, and mine are numbered on from them. I found two small ones, and no lost save or wrong count.
+
+On the built page in real Chromium, I tried double clicks and taps where a button gives way to the sand or to another button, shortcuts behind a question and with Caps Lock or Shift, 13 more odd addresses, pasting a link that was copied over plain HTTP, a diary of 2,000 nights, a slow processor, large type and forced colors. I also killed the browser just after leaving a trial for a new kit, and reopened it slowly, in two tabs, or with an early reload. The newest save came back all ten times. Through the rules alone, 5,301 uncertain lessons' chances were all within 2 points of an exact count, each of 20,000 kits still had gold after 19 nights of neglect, and none of 39,317 finds cost 5 points of readiness. I tried no other browser, real phone or screen reader.
+
+### Bugs, worst first
+
+**5. After a browser's crash, a link can ask about the wrong kit, and then ignore a yes.** It's close to bug 2, but here the question does come.
+
+- Input: on a first visit bury a beetle, and wait ten seconds. Start over, which gives Tiziri, and kill Chromium a second or two later. Start it again, open `?kit=7`, and press "Take a new kit".
+- Right answer: the question names Tiziri, who is the saved kit, and the yes gives Sahel. README.md says of a link that "a yes saves the new kit at once". It excuses that only when another tab has gone on, and there was no other tab.
+- What it did: with Tiziri on the page, it said "your diary of Itri won't be kept". The yes left Tiziri there, with no message, and took `?kit=7` out of the address. The save was unharmed. It did so three times out of three.
+
+**6. With large type in a narrow window, a lesson's figures cover the kit and run into other words.**
+
+- Input: set Chromium's font size to 24 pixels, which is its "Very large". In a window of 640 by 900, aim straight ahead at 1.5 m, on night 1 and again on night 5.
+- Right answer: the figures are clear of the kit, as README.md says, and can be read.
+- What it did: on both nights "A find corrects" and "Practice" were printed over each other, and the figures ran under the first beetle. On night 5 they also covered the tips of Itri's ears.
+
+### For the owner to decide
+
+- **Should an easy catch be able to spoil a sure find?** README.md says that the gold "can draw in a little when a lesson makes the kit bolder". That can cost nearly all of a beetle's chance, even on night 1 and in the middle of the pit. Open `?kit=79`, and bury Shallow at 0.8 m, at 10° east and then at 5° west. The second catch takes the chance for Shallow at 25° east and 1.0 m from 100% to 6%, while at 1.2 m it's still 57%. Unlike bug 1, the aim there got better. Through the rules, I saw falls of 60 points or more in over a hundred of 1,500 games.
+- **Should the Diary open at its top on a phone held sideways?** At 740 by 340 it opens scrolled down, with the kit's name and number out of sight, and only a sliver of "Copy link" showing. Scrolling up finds them.
+- **Should the page suit a high-contrast theme?** With light forced colors, "West" and "East" in the notebook are cream on white and can hardly be seen, and the three readiness bars vanish, though their figures stay.
