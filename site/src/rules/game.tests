@@ -1,5 +1,6 @@
 import ./ears { Ears }
 import ./ground { Depth }
+import ./hunt { no_noise }
 import ./inner_map { Memory }
 import ./maps { map_with }
 import ./night { Turn }
@@ -204,4 +205,43 @@ test "a kit of the same number is another kit if its diary differs" {
   expect not itri_after([:sleep, :begin(:practice), :sleep]).goes_on_from(earlier)
   expect not itri_after([:sleep, :begin(:trial), :hand_feed]).goes_on_from(earlier)
   expect not itri_after([:hand_feed, :sleep, :begin(:practice), :hand_feed]).goes_on_from(earlier)
+}
+
+// Three nights of lessons, each a bearing and a distance, that leave a kit's map flat in the west.
+const anzars_lessons: List<List<(Int, Int)>> = [
+  [(-50, 90), (-40, 120)],
+  [(-25, 160), (-25, 160), (-40, 160)],
+  [(-50, 100), (-25, 240), (-50, 140), (-25, 290), (-45, 290)],
+]
+
+// How many degrees off the kit places a rustle from this bearing, with no noise.
+fn degrees_off(played: Game, bearing: Int) -> Int {
+  beetle = Beetle { bearing, distance: 200, depth: :shallow }
+  (played.kit().hunt(beetle, no_noise).listens[0].guess.bearing - bearing).abs()
+}
+
+fn expect_aim_kept(edit played: Game, move: Move) {
+  before = copy played
+  if played.play(move) is some(done) and done.outcome() == :caught {
+    bearing = done.beetle.bearing
+    expect degrees_off(played, bearing) <= max(6, degrees_off(before, bearing))
+  }
+}
+
+test "a catch at 70° west doesn't spoil Anzar's aim there, and he catches that beetle again" {
+  var anzar = Game(4)
+  for night in anzars_lessons {
+    for (bearing, distance) in night {
+      expect_aim_kept(edit anzar, :bury(Beetle { bearing, distance, depth: :shallow }))
+    }
+
+    for move in [Move.sleep, :begin(:practice)] { _ = anzar.play(move) }
+  }
+
+  expect degrees_off(anzar, -70) == 0
+  for _ in 0..2 {
+    expect_aim_kept(edit anzar, :bury(Beetle { bearing: -70, distance: 200, depth: :shallow }))
+  }
+
+  expect anzar.tonight.catches() == 2
 }
