@@ -1,10 +1,10 @@
 // The rearing of one kit, from its rescue to its release. Only `Game.play` changes a game.
 import json { Json }
 import random { Rng }
-import ./ears { is_days_growth, rescued_ears }
+import ./ears { Ears, is_days_growth, rescued_ears }
 import ./ground { Beetle }
 import ./hunt { Hunt, Kit, Luck, draw_luck }
-import ./inner_map { Direction, InnerMap, is_lesson, is_truer }
+import ./inner_map { Direction, InnerMap, has_decoy, is_lesson, is_truer, keeps_aim }
 import ./night { Night, Plan, Stage, Turn }
 import ./wild
 
@@ -162,6 +162,9 @@ pub fn Game.play(edit self, move: Move) -> Hunt? {
     is_truer(old @map, @map, old @tonight.ears, done.beetle, done.listens[0].sound)
   }
 
+  // No move spoils the kit's aim at the bearing of the beetle that it hunted.
+  claim if result is some(done) { spares_aim(old @map, @map, old @tonight.ears, done.beetle) }
+
   // Both ears grow at every sleep, until they're an adult's.
   claim if move == :sleep and old @allows(move) {
     @tonight.ears.west >= min(old @tonight.ears.west + 5, 150)
@@ -251,6 +254,13 @@ spec fn surprise(map: InnerMap, done: Hunt) -> Int {
   (map.at(done.beetle.bearing).lag - done.listens[0].sound.lag).abs()
 }
 
+// Tests show that every beetle is measured truly, and that play gives no map a decoy.
+spec fn spares_aim(before: InnerMap, after: InnerMap, hearer: Ears, beetle: Beetle) -> Bool {
+  if beetle.is_measured_truly() and not has_decoy(before, hearer, beetle.bearing) {
+    keeps_aim(before, after, hearer, beetle.bearing)
+  }
+}
+
 fn Game.hunt(edit self, beetle: Beetle) -> Hunt {
   require @tonight.beetles_left() > 0
 
@@ -267,6 +277,8 @@ fn Game.hunt(edit self, beetle: Beetle) -> Hunt {
   } else {
     identical(@map, old @map)
   }
+
+  claim spares_aim(old @map, @map, old @tonight.ears, beetle)
 
   done = @kit().hunt(beetle, @next_luck())
   @tonight.turns.push(:hunted(done.outcome()))

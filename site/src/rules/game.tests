@@ -245,3 +245,53 @@ test "a catch at 70° west doesn't spoil Anzar's aim there, and he catches that 
 
   expect anzar.tonight.catches() == 2
 }
+
+// Shallow beetles, mostly near ones, night after night, leave a map that's bent and out of date.
+fn haphazard_move(played: Game, edit rng: Rng) -> Move {
+  if played.stage() == :dusk {
+    return :begin(if rng.chance(0.2) { :trial } else { :practice })
+  }
+
+  if played.tonight.beetles_left() == 0 { return :sleep }
+  if played.belly == 0 { return :hand_feed }
+  if played.stage() == :trial { return :hunt_wild }
+  if rng.chance(0.15) { return :sleep }
+  bearing = rng.between(-70, 70)
+  :bury(Beetle { bearing, distance: rng.between(80, rng.between(80, 300)), depth: :shallow })
+}
+
+test "through 25 haphazard nights, no find spoils the aim at its own bearing" (seed: u16) {
+  set_time_limit(120s)
+  var rng = random.new(seed)
+  for kit_number in Int(seed)..Int(seed) + 10 {
+    var played = Game(kit_number)
+    while played.night_number() <= 25 and played.stage() != :released {
+      expect_aim_kept(edit played, haphazard_move(played, edit rng))
+    }
+  }
+}
+
+// The proof that a find keeps the aim leaves out maps with a decoy.
+test "no kit's map ever has a decoy, whether it's neglected or taught" (seed: u16) {
+  set_time_limit(120s)
+  is_neglected = each(true, false)
+  var played = Game(seed), rng = random.new(seed)
+  while played.night_number() <= 25 and played.stage() != :released {
+    move: Move = if not is_neglected {
+      haphazard_move(played, edit rng)
+    } else if played.stage() == :dusk {
+      :begin(:practice)
+    } else {
+      :sleep
+    }
+
+    _ = played.play(move)
+
+    // Any bearing that's farther out than these sounds less like the memory still.
+    (map, grown) = (played.map, played.tonight.ears)
+    for passed in 0..=35 {
+      expect map.at(passed).lag < grown.lag_from(passed + 35) - 120
+      expect map.at(-passed).lag > grown.lag_from(-passed - 35) + 120
+    }
+  }
+}

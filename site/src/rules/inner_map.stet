@@ -2,7 +2,7 @@
 import json { Json }
 import random { Rng }
 import ./ears { Ears, Noise, Sound, hears_near_the_truth, rescued_ears }
-import ./ground { Beetle, Depth, Distance }
+import ./ground { Bearing, Beetle, Depth, Distance }
 
 // The map is wider than the pit, since a kit can be wrong, and can walk past a beetle.
 pub const edge = 90
@@ -192,6 +192,23 @@ spec fn is_no_farther(truth: Int, before: Int, after: Int, slack: Int) -> Bool {
   (after - truth).abs() <= max((before - truth).abs(), slack)
 }
 
+// A noiseless rustle from this bearing is placed within 6° of it, or else no farther off than
+// before.
+pub spec fn keeps_aim(before: InnerMap, after: InnerMap, hearer: Ears, bearing: Bearing) -> Bool {
+  lag = hearer.lag_from(bearing)
+  (after.best_match(lag) - bearing).abs() <= max(6, (before.best_match(lag) - bearing).abs())
+}
+
+// Whether the kit, turning toward this bearing, passes a memory that sounds within 6° of it while
+// it's still 35° or more short. No find there may change that memory, so none can be sure to outdo
+// it. It takes a save that was edited by hand to be so far wrong.
+pub spec fn has_decoy(map: InnerMap, hearer: Ears, bearing: Bearing) -> Bool {
+  any passed: Direction {
+    (0 <= passed <= bearing - 35 or bearing + 35 <= passed <= 0)
+      and (map.at(passed).lag - hearer.lag_from(bearing)).abs() <= 120
+  }
+}
+
 // Corrects the map around a beetle that was found, given how it sounded from the lookout.
 pub fn InnerMap.learn(edit self, hearer: Ears, beetle: Beetle, sound: Sound) {
   proved require sound.could_be_of(beetle)
@@ -205,6 +222,12 @@ pub fn InnerMap.learn(edit self, hearer: Ears, beetle: Beetle, sound: Sound) {
   claim (@at(beetle.bearing).lag - sound.lag).abs() <= max(0, error_before - 1)
   claim is_lesson(old self, self, beetle, sound)
   claim is_truer(old self, self, hearer, beetle, sound)
+
+  // No rustle at the lookout has more noise than this.
+  spec is_near_the_truth = (sound.lag - hearer.lag_from(beetle.bearing)).abs() <= 90
+  claim if is_near_the_truth and not has_decoy(old self, hearer, beetle.bearing) {
+    keeps_aim(old self, self, hearer, beetle.bearing)
+  }
 
   @memories = List.filled_by(2 * edge + 1, index => {
     direction = index - edge
