@@ -37,7 +37,8 @@ These are proved, for every move on every night:
 - **It moves to listen again when it's too unsure.** Its fan is its doubt plus the sound's blur, and narrows to 70% of that at the second rustle and 50% at the third. It digs exactly when the fan is within ±10°. Otherwise it moves, or after the third rustle gives up.
 - **Only finding a beetle corrects its map.** A miss, a hand-fed meal and a sleep all leave the map as it was. A find is a hole within 22 cm of the beetle that stops no more than 4 cm short.
 - **A find corrects the map around that direction,** and changes nothing 35° or more away. At the beetle's bearing, the lag and the sense of depth move toward what was heard, and the doubt falls, each by a share that depends only on the beetle's distance and depth. Nowhere does the doubt grow.
-- **A find never makes a memory worse, beyond a little noise,** even when the kit is hungry. Each remembered lag ends within 4.5° of the truth, or else no farther from it than before, and nearer if it's within 30° of the beetle. Each sense of depth ends within 7%, or else no farther. **That isn't proved of the kit's aim.** A find can make its aim worse, even at that beetle's own bearing, as REVIEWS.md shows.
+- **A find never makes a memory worse, beyond a little noise,** even when the kit is hungry. Each remembered lag ends within 4.5° of the truth, or else no farther from it than before, and nearer if it's within 30° of the beetle. Each sense of depth ends within 7%, or else no farther.
+- **A find doesn't spoil the aim at its own bearing,** in practice or a trial. A noiseless rustle from there is then placed within 6° of it, or else no farther off than before. The proof leaves out a map with a *decoy*: a memory that the kit turns past while it's still 35° or more short of the beetle, and whose lag is within 6° of the beetle's. That play never makes one is only tested. Nothing is promised of the aim at other bearings.
 - **The ears keep growing,** by 5 to 9 mm a sleep, until they reach 150 mm. A day's growth shifts any lag in the pit by less than 6°, and how deep a beetle sounds by less than 5%.
 - **Hunger.** The kit wakes with two thirds of a bellyful. A catch adds a third, any other hunt costs one, and hand-feeding fills it. At one third every rustle is less distinct, and when it's empty it can't hunt.
 - **A trial is seen through, with no help but feeding.** You choose practice or a trial only at dusk, and can't change it. Nothing can be buried in a trial, and no move ends one before its tenth beetle. Each hunt or meal uses up one beetle and goes in the diary, which no move rewrites.
@@ -60,7 +61,7 @@ These are checked at run time:
 These are only tested:
 
 - The trigonometry that turns a bearing and a distance into a place, and back. The proofs take it on trust, and a test tries it at every place in the pit.
-- Exactly what each ear hears, how far off a beetle seems, where the kit steps, how large a lesson's shares are, and how much it teaches about neighboring directions. A plain model checks these, with games of up to 25 nights for the lessons.
+- Exactly what each ear hears, how far off a beetle seems, where the kit steps, how large a lesson's shares are, how much it teaches about neighboring directions, and how few of those are learned in full. A plain model checks these, with games of up to 25 nights for the lessons.
 - How readiness and the "° off" figure are worked out.
 - That a trial has beetles on every side and at every depth, that noise is even-handed, and that each turn has its own luck, which a reload doesn't change.
 - That a day's growth does throw a true map off. The proof only says that it's slight.
@@ -79,6 +80,7 @@ That a save outlasts a browser's crash was only tried by hand, and a test checks
 - "The exact count" is read as a threshold that's counted exactly, so eight or more unaided catches release the kit, whatever the other beetles were.
 - Bearing and depth are learned, from the lag and the difference in loudness between the ears. The kit knows distance from birth, and can feel how far apart its ears stand, which is how a find teaches it about the directions to each side. This is a game's model, and not a zoologist's.
 - The kit wakes with two thirds of a bellyful. A catch adds a third, and any other hunt costs one. At one third it hears worse, and when it's empty it has to be hand-fed, which uses one of the night's beetles, even in a trial.
+- If a lesson would spoil the aim at its own bearing, the kit learns the lags just beside that bearing in full, as it heard them, for as few degrees as will do. That's about one find in 400 for a haphazard keeper. The rules judge this by the true lag, which the kit is never told. In a hand-edited save with a decoy, a find still changes nothing 35° or more away, even if the decoy then draws the aim off.
 - A trial has to be seen through, and its finds teach like any others. Failing one only costs the night.
 - The gold is worked out for a fed kit with no noise, so a beetle near its edge may go either way, and now and then one 40 cm inside is missed more often than not. An unsure kit creeps closer before it digs. So the gold can reach a little farther for a deeper, fainter beetle, and can draw in a little when a lesson makes the kit bolder.
 - Luck is fixed by the kit and the night, and a move is saved as it's made, so a reload changes nothing. Without a link, everyone starts with the same kit, Itri, who is kit 2.

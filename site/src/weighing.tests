@@ -4,7 +4,7 @@ import ./helpers {
   aim_at, chance_of_find, fast_forward, give_lesson, news, open_game, percent_after, shows_lesson,
 }
 import ./rules/forecast
-import ./rules/game { Game }
+import ./rules/game { Game, anzar_on_night_4 }
 import ./rules/ground { Beetle }
 import ./rules/keepers { Keeper }
 
@@ -131,4 +131,15 @@ test "the trial's chance follows another tab from one dusk to the next" {
   tab.store(:unsent, "fennec", json.encode(Keeper.careful.game_at_dusk(3, 5)))
   expect (chance_of_going_home(tab) - 65).abs() <= 10
   expect tab.texts(css("button.primary")) == ["Hold the trial"]
+}
+
+test "a beetle that Anzar is sure to find is still a good bet once he has caught it" {
+  set_time_limit(120s)
+  tab = open_game(saved: anzar_on_night_4())
+  aim_at(tab, -70.0, 200.0)
+  expect chance_of_find(tab) == 100
+  give_lesson(tab, -70.0, 200.0)
+  expect news(tab) == "Caught! Anzar's map is corrected around 70° west."
+  aim_at(tab, -70.0, 200.0)
+  expect chance_of_find(tab) >= 95
 }

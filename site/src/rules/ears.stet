@@ -107,3 +107,11 @@ pub proof fn growth_is_slight(before: Ears, after: Ears, bearing: Bearing) {
     < before.lag_from(6) - before.lag_from(0)
   claim before.crispness() <= after.crispness() < before.crispness() * 105 / 100
 }
+
+// Whatever the ears, each degree to the east adds 20 to 30 to the lag.
+pub proof fn lag_grows_steadily(ears: Ears, one: Int, other: Int) {
+  require one.abs() <= 90 and other.abs() <= 90
+
+  spec rise = ears.lag_from(max(one, other)) - ears.lag_from(min(one, other))
+  claim 20 * (one - other).abs() <= rise <= 30 * (one - other).abs()
+}

@@ -1,8 +1,8 @@
 // The rearing of one kit, from its rescue to its release. Only `Game.play` changes a game.
 import json { Json }
 import random { Rng }
-import ./ears { Ears, is_days_growth, rescued_ears }
-import ./ground { Beetle }
+import ./ears { Ears, hears_near_the_truth, is_days_growth, rescued_ears }
+import ./ground { Beetle, lookout }
 import ./hunt { Hunt, Kit, Luck, draw_luck }
 import ./inner_map { Direction, InnerMap, has_decoy, is_lesson, is_truer, keeps_aim }
 import ./night { Night, Plan, Stage, Turn }
@@ -280,7 +280,13 @@ fn Game.hunt(edit self, beetle: Beetle) -> Hunt {
 
   claim spares_aim(old @map, @map, old @tonight.ears, beetle)
 
-  done = @kit().hunt(beetle, @next_luck())
+  (kit, luck) = (@kit(), @next_luck())
+  done = kit.hunt(beetle, luck)
+  prove done.listens[0].sound == kit.ears.hear(beetle, lookout, kit.is_hungry, luck[0])
+  proof if beetle.is_measured_truly() {
+    hears_near_the_truth(kit.ears, beetle, kit.is_hungry, luck[0])
+  }
+
   @tonight.turns.push(:hunted(done.outcome()))
   if done.outcome() == :caught {
     @map.learn(@tonight.ears, beetle, done.listens[0].sound)

@@ -228,7 +228,7 @@ fn expect_aim_kept(edit played: Game, move: Move) {
   }
 }
 
-test "a catch at 70° west doesn't spoil Anzar's aim there, and he catches that beetle again" {
+pub fn anzar_on_night_4() -> Game {
   var anzar = Game(4)
   for night in anzars_lessons {
     for (bearing, distance) in night {
@@ -238,6 +238,11 @@ test "a catch at 70° west doesn't spoil Anzar's aim there, and he catches that 
     for move in [Move.sleep, :begin(:practice)] { _ = anzar.play(move) }
   }
 
+  anzar
+}
+
+test "a catch at 70° west doesn't spoil Anzar's aim there, and he catches that beetle again" {
+  var anzar = anzar_on_night_4()
   expect degrees_off(anzar, -70) == 0
   for _ in 0..2 {
     expect_aim_kept(edit anzar, :bury(Beetle { bearing: -70, distance: 200, depth: :shallow }))

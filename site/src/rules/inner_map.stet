@@ -1,7 +1,7 @@
 // The kit's inner map: what it expects each direction to sound like, and how a find corrects that.
 import json { Json }
 import random { Rng }
-import ./ears { Ears, Noise, Sound, hears_near_the_truth, rescued_ears }
+import ./ears { Ears, Noise, Sound, hears_near_the_truth, lag_grows_steadily, rescued_ears }
 import ./ground { Bearing, Beetle, Depth, Distance }
 
 // The map is wider than the pit, since a kit can be wrong, and can walk past a beetle.
@@ -9,6 +9,10 @@ pub const edge = 90
 
 // A find changes only the directions that are less than this many degrees from it.
 pub const lesson_width = 35
+
+// A find may leave the aim at its own bearing worse, but only if it's then within this many
+// degrees.
+const aim_slack = 6
 
 pub type Direction = Int where -edge <= it <= edge
 
@@ -229,29 +233,154 @@ pub fn InnerMap.learn(edit self, hearer: Ears, beetle: Beetle, sound: Sound) {
     keeps_aim(old self, self, hearer, beetle.bearing)
   }
 
-  @memories = List.filled_by(2 * edge + 1, index => {
-    direction = index - edge
+  // Truer memories don't always give a truer aim, since a lesson can change which of several poor
+  // fits is the best. Then the kit learns the directions beside the beetle by heart, as few as will
+  // do.
+  allowed = max(aim_slack, @degrees_off(hearer, beetle.bearing))
+  var by_heart = 0, taught = @after_lesson(hearer, beetle, sound, 0)
+  while taught.degrees_off(hearer, beetle.bearing) > allowed and by_heart < lesson_width - 1 {
+    invariant taught == @after_lesson(hearer, beetle, sound, by_heart)
 
-    // The kit can feel how far apart its ears now stand, and so how fast the lag changes to each
-    // side. The map can't tell it that, since the map may date from smaller ears.
-    shown = Memory {
-      lag: sound.lag + hearer.lag_from(direction) - hearer.lag_from(beetle.bearing),
-      crispness: sound.gap * beetle.depth.cm,
-      doubt: 0,
-    }
+    by_heart += 1
+    taught = @after_lesson(hearer, beetle, sound, by_heart)
+  }
 
-    @memories[index].corrected(shown, beetle, direction - beetle.bearing)
-  })
+  proof if by_heart == 34 and is_near_the_truth and not has_decoy(self, hearer, beetle.bearing) {
+    whole_lesson_keeps_aim(self, taught, hearer, beetle.bearing, sound.lag)
+  }
+
+  self = taught
 }
 
-fn Memory.corrected(self, shown: Memory, beetle: Beetle, offset: Int) -> Memory {
+// How far from this bearing the kit places a rustle from it, with no noise.
+fn InnerMap.degrees_off(self, hearer: Ears, bearing: Bearing) -> Int {
+  (@best_match(hearer.lag_from(bearing)) - bearing).abs()
+}
+
+// The lags up to `by_heart` degrees to each side of the beetle are learned in full.
+fn InnerMap.after_lesson(
+  self,
+  hearer: Ears,
+  beetle: Beetle,
+  sound: Sound,
+  by_heart: Int,
+) -> InnerMap {
+  proved require sound.could_be_of(beetle)
+
+  claim is_lesson(self, result, beetle, sound) and is_truer(self, result, hearer, beetle, sound)
+  claim is_learned_by_heart(self, result, hearer, beetle.bearing, sound.lag, by_heart)
+
+  InnerMap {
+    memories: List.filled_by(2 * edge + 1, index => {
+      direction = index - edge
+
+      // The kit can feel how far apart its ears now stand, and so how fast the lag changes to each
+      // side. The map can't tell it that, since the map may date from smaller ears.
+      shown = Memory {
+        lag: sound.lag + hearer.lag_from(direction) - hearer.lag_from(beetle.bearing),
+        crispness: sound.gap * beetle.depth.cm,
+        doubt: 0,
+      }
+
+      @memories[index].corrected(shown, beetle, direction - beetle.bearing, by_heart)
+    }),
+  }
+}
+
+spec fn is_learned_by_heart(
+  before: InnerMap,
+  after: InnerMap,
+  hearer: Ears,
+  bearing: Bearing,
+  heard: Int,
+  by_heart: Int,
+) -> Bool {
+  every direction: Direction {
+    offset = (direction - bearing).abs()
+    if offset >= 35 {
+      after.at(direction) == before.at(direction)
+    } else if 1 <= offset <= by_heart {
+      after.at(direction).lag == heard + hearer.lag_from(direction) - hearer.lag_from(bearing)
+    }
+  }
+}
+
+// With all that a find may change learned by heart, the kit stops within 5° of the beetle, unless
+// it stops before it gets to the lesson at all, as it did before.
+proof fn whole_lesson_keeps_aim(
+  before: InnerMap,
+  after: InnerMap,
+  hearer: Ears,
+  bearing: Bearing,
+  heard: Int,
+) {
+  require is_learned_by_heart(before, after, hearer, bearing, heard, 34)
+  require (heard - hearer.lag_from(bearing)).abs() <= 90 and not has_decoy(before, hearer, bearing)
+
+  claim keeps_aim(before, after, hearer, bearing)
+
+  spec lag = hearer.lag_from(bearing)
+  spec was = before.best_match(lag)
+  spec now = after.best_match(lag)
+  spec side = if bearing < 0 { -1 } else { 1 }
+  spec entry = if bearing.abs() < 35 { 0 } else { bearing - 34 * side }
+  prove every direction: Direction {
+    offset = direction - bearing
+    rise = after.at(direction).lag - heard
+    (if 1 <= offset < 35 { 20 * offset <= rise <= 30 * offset })
+      and (if -35 < offset <= -1 { 30 * offset <= rise <= 20 * offset })
+  } by {
+    lag_grows_steadily(hearer, direction, bearing)
+  }
+
+  if is_on_the_way(after, lag, entry) {
+    prove after.at(bearing - 5).lag < lag < after.at(bearing + 5).lag
+    prove if bearing >= 5 { after.at(0).lag < lag }
+    prove if bearing <= -5 { after.at(0).lag > lag }
+    prove now <= max(0, bearing + 5)
+    prove now >= min(0, bearing - 5)
+    if (now - bearing).abs() > 6 {
+      prove 0 <= now * side < bearing * side - 6
+      prove is_on_the_way(after, lag, bearing - 4 * side)
+      prove (after.at(now).lag - lag).abs() > 120 or (now - bearing).abs() < 35
+      prove if is_on_the_way(after, lag, bearing - side) {
+        fits_as_well(after, lag, now, bearing - side)
+      }
+
+      prove if is_on_the_way(after, lag, bearing - 2 * side) {
+        fits_as_well(after, lag, now, bearing - 2 * side)
+      }
+
+      prove if is_on_the_way(after, lag, bearing - 3 * side) {
+        fits_as_well(after, lag, now, bearing - 3 * side)
+      }
+
+      prove fits_as_well(after, lag, now, bearing - 4 * side)
+      prove (now - bearing).abs() < 35
+      prove is_on_the_way(after, lag, bearing - 5 * side)
+      prove fits_as_well(after, lag, now, bearing - 5 * side)
+      lag_grows_steadily(hearer, now, bearing - 5 * side)
+      prove not fits_as_well(after, lag, now, bearing - 5 * side)
+    }
+  } else {
+    prove not is_on_the_way(before, lag, entry)
+    prove (bearing - now) * side >= 35 and (bearing - was) * side >= 35
+    prove is_on_the_way(before, lag, now) and is_on_the_way(after, lag, was)
+    prove fits_as_well(before, lag, was, now) and fits_as_well(after, lag, now, was)
+    prove now == was
+  }
+}
+
+fn Memory.corrected(self, shown: Memory, beetle: Beetle, offset: Int, by_heart: Int) -> Memory {
   claim if @is_possible() and shown.is_possible() { result.is_possible() }
+  claim min(@lag, shown.lag) <= result.lag <= max(@lag, shown.lag)
+  claim if offset.abs() <= 30 and @lag != shown.lag { result.lag != @lag }
 
   if offset.abs() >= lesson_width { return self }
   nearness = 100 - 100 * offset * offset / (lesson_width * lesson_width)
   aim = aim_lesson(beetle.distance) * nearness / 100
   Memory {
-    lag: moved(@lag, shown.lag, aim),
+    lag: if 1 <= offset.abs() <= by_heart { shown.lag } else { moved(@lag, shown.lag, aim) },
     crispness: moved(@crispness, shown.crispness, depth_lesson(beetle.depth) * nearness / 100),
     doubt: moved(@doubt, shown.doubt, aim / 2),
   }

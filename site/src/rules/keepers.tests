@@ -65,6 +65,9 @@ test "lessons at the edge of the kit's reach send it home within a week" {
   expect Keeper.careful.release_night(each(1..=8), 7) is some(3..=7)
 }
 
+// No change to the rules should make the game harder for this keeper.
+expect Keeper.careful.nights_for_24_kits() <= 141
+
 // A half-taught kit can have a lucky trial, so this compares totals.
 test "every lazier way of keeping costs at least two more nights a kit" {
   set_time_limit(120s)

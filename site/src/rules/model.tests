@@ -4,7 +4,7 @@ import json
 import random { Rng }
 import ./ears { Ears, Noise, Sound }
 import ./forecast
-import ./game { Game, Move }
+import ./game { Game, Move, anzar_on_night_4 }
 import ./ground { Beetle, Depth, Spot }
 import ./hunt { Hunt, Kit, Luck, no_noise }
 import ./inner_map { InnerMap, Memory }
@@ -38,7 +38,23 @@ fn model_sound(kit: Kit, from: Spot, beetle: Beetle, noise: Noise) -> Sound {
 
 fn cm_deep(beetle: Beetle) -> Int { [6, 14, 24][Int(beetle.depth)] }
 
+fn model_error(map: InnerMap, grown: Ears, bearing: Int) -> Int {
+  lag = bearing * (280 + grown.west + grown.east) / 20 + 8 * (grown.east - grown.west)
+  (map.best_match(lag) - bearing).abs()
+}
+
+// Of the lessons that leave the aim within 6° or no worse, it's the one with the least by heart.
 fn model_lesson(before: InnerMap, grown: Ears, found: Hunt) -> InnerMap {
+  for by_heart in 0..35 {
+    after = model_lesson_with(by_heart, before, grown, found)
+    error = model_error(after, grown, found.beetle.bearing)
+    if error <= 6 or error <= model_error(before, grown, found.beetle.bearing) { return after }
+  }
+
+  panic("every lesson spoils the aim")
+}
+
+fn model_lesson_with(by_heart: Int, before: InnerMap, grown: Ears, found: Hunt) -> InnerMap {
   (beetle, heard) = (found.beetle, found.listens[0].sound)
   span = 280 + grown.west + grown.east
   InnerMap.of(direction => {
@@ -48,8 +64,9 @@ fn model_lesson(before: InnerMap, grown: Ears, found: Hunt) -> InnerMap {
     depth = [8, 50, 85][Int(beetle.depth)] * nearness / 100
     lag = heard.lag + direction * span / 20 - beetle.bearing * span / 20
     crispness = heard.gap * cm_deep(beetle)
+    is_by_heart = offset != 0 and -by_heart <= offset <= by_heart
     Memory {
-      lag: lag + (was.lag - lag) * (100 - aim) / 100,
+      lag: if is_by_heart { lag } else { lag + (was.lag - lag) * (100 - aim) / 100 },
       crispness: crispness + (was.crispness - crispness) * (100 - depth) / 100,
       doubt: was.doubt * (100 - aim / 2) / 100,
     }
@@ -80,6 +97,18 @@ test "what a find would gain is the survey after the model's lesson with no nois
   kit = Kit { ears: grown, map: Game(kit_number).map, is_hungry }
   taught = model_lesson(kit.map, grown, kit.hunt(beetle, no_noise))
   expect forecast.if_found(kit, beetle) == Survey.of_kit(Kit { ears: grown, map: taught })
+}
+
+// Few lessons need anything learned by heart, so the generated ones may not try it.
+test "a lesson that would spoil the aim is the model's too, in play and in the forecast" {
+  var anzar = anzar_on_night_4()
+  (kit, beetle) = (anzar.kit(), Beetle { bearing: -70, distance: 200, depth: :shallow })
+  taught = model_lesson(kit.map, kit.ears, kit.hunt(beetle, no_noise))
+  expect forecast.if_found(kit, beetle) == Survey.of_kit(Kit { ..kit, map: taught })
+
+  done = anzar.play(:bury(beetle)) else panic("no hunt")
+  expect anzar.map == model_lesson(kit.map, kit.ears, done)
+  expect anzar.map != model_lesson_with(0, kit.map, kit.ears, done)
 }
 
 // Generated lists of moves seldom get past the first few nights. This keeper tries any move at any
