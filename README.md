@@ -6,7 +6,7 @@ Choose a depth, and press the sand to bury a beetle. A fan shows where the kit t
 
     stet run --watch    # serves the page
     stet prove          # proves the claims
-    stet test           # runs the tests, which need Node 22.15 or later, and Chromium
+    stet test --scripts # runs the tests, which need Node 22.15 or later, and Chromium
 
 It's written in Stet, whose pages are experimental. It has only been tried in Chromium.
 
@@ -25,7 +25,7 @@ It's written in Stet, whose pages are experimental. It has only been tried in Ch
 - **The Diary gives the kit's number,** and "Copy link" copies the page's own address, with `?kit=7` in place of anything after its path. If the browser won't copy it, the Diary shows the link to copy by hand. A link carries nothing of how the kit was raised, and copying one makes no move and writes no save.
 - **A link gives everyone the same kit,** as it was rescued: night 1, untaught, with Shallow chosen. A first visit still saves nothing until a move, and the kit after it has the next number.
 - **The number is 1 to 999999,** in plain digits with no leading zero. Any other value is ignored, with no message, and so is the rest of the address. If `kit` comes twice, only the first is read. A kit whose number is outside that range has no "Copy link".
-- **A link never replaces a saved game without a yes.** It asks first, as Start over does, and a no keeps the saved kit.
+- **A link never replaces a saved game without a yes.** It asks first, as Start over does, and names the kit that would be lost. A no keeps the saved kit. That holds after a browser's crash too.
 
 ## The rules
 
@@ -72,8 +72,9 @@ These are only tested:
 - That the advice never denies gold that's there, that the page gives it for the chosen depth, and that the advice to hand-feed an empty kit, or to sleep after the last beetle, comes first.
 - Links: that a linked kit is the very kit that Start over comes to, what's copied, and the question when there's a saved game. A stand-in plays the browser that won't copy.
 - The page: its figures, where a lesson's are put, readiness, the forecasts, the recommended button, the gold and its two edges, the labels, the fan and the holes, the pointer, a finger's aim and the keys, saving, which save counts and the message about a refused one, the questions, the choice of depth, two tabs at once, and windows from 320 pixels wide.
+- A crash: scripts kill a real Chromium and then open a link, and hold back the save's return to see that nothing is asked or saved before it. The page knows that the save is back because Stet answers no call about a file until then. Stet doesn't promise that, so test/restoring.mjs would fail if it changed.
 
-That a save outlasts a browser's crash was only tried by hand, and a test checks just where it's kept. The message about a refused save is marked as an alert, and a lesson's figures and the answer to "Copy link" as a status, but no screen reader has been tried. Nor has a real phone. Sound is only tested not to break the page, and nobody has listened to it.
+The message about a refused save is marked as an alert, and a lesson's figures and the answer to "Copy link" as a status, but no screen reader has been tried. Nor has a real phone. Sound is only tested not to break the page, and nobody has listened to it.
 
 ## Where the brief was silent
 
@@ -85,6 +86,7 @@ That a save outlasts a browser's crash was only tried by hand, and a test checks
 - The gold is worked out for a fed kit with no noise, so a beetle near its edge may go either way, and now and then one 40 cm inside is missed more often than not. An unsure kit creeps closer before it digs. So the gold can reach a little farther for a deeper, fainter beetle, and can draw in a little when a lesson makes the kit bolder.
 - Luck is fixed by the kit and the night, and a move is saved as it's made, so a reload changes nothing. Without a link, everyone starts with the same kit, Itri, who is kit 2.
 - If another tab goes on to a later night or a new kit while this one is asking whether to end the old one, a yes does nothing. A kit is told by its diary as well as its number, so the Itri of a new game is a new kit too. A tab that has missed another's save catches up at its next move, in place of making it.
+- After a crash, the page may show an older game for a moment, until the save is put back. A link's question waits for that. So does a move or a new kit, which is dropped if another game comes back.
 - An earlier build's save counts only when there's no newer one, readable or not.
 - A tab that had read a save before it went bad keeps that kit, with no message, and saves it again at its next move.
 - The ears stop at an adult's 150 mm, by night 19 at the latest. Both may grow 7 mm in one sleep.
@@ -101,5 +103,6 @@ That a save outlasts a browser's crash was only tried by hand, and a test checks
 - site/src/play.stet holds the game and its save, and plays each move out as a series of acts.
 - site/src/sharing.stet copies a link, and asks about one that's opened.
 - site/src/scene paints the canvas, and site/src/notebook draws the panels beside it.
+- test has scripts that drive the built page in Chromium, for what a page test can't do.
 
 The page uses Stet's look, icons, dialogs, shortcuts and data table. It leaves out toasts, since the news under the picture and the message about a refused save both have to stay until the next move, and then go, and a link to copy by hand has to stay in the Diary. It leaves out tooltips, since they belong to an element, and the tag that describes a lesson is about a point on the canvas.

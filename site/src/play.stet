@@ -19,6 +19,16 @@ live earlier_save = storage.slot("fennec", Game(first_kit))
 live saved =
   storage.slot("fennec", Game(first_kit), area: :unsent, on.outside_change: follow_other_tab())
 
+// After a crash, the slot may begin with an older game or none, until the newest is put back.
+pub var is_restored = false
+
+// A slot doesn't say when that's over, but Storage answers no call about a file until it is.
+task wait_for_restore {
+  _ = await Storage.get_file("fennec")
+  @saved.read_again()
+  @is_restored = true
+}
+
 // A slot keeps the game that it last read or was given, even while its text is unreadable.
 live found: Game? = if @saved.is_unreadable {
   @saved.found
@@ -63,12 +73,14 @@ pub live listen: Listen? = @latest_hunt?.listens.get(@listens_shown - 1)
 
 pub fn allows(move: Move) -> Bool { @before_move is none and @current.allows(move) }
 
-pub fn make(move: Move) {
+pub action make(move: Move) {
+  skip if running
+
   if not allows(move) { return }
   before = @current
   var after = copy before
   hunted = after.play(move)
-  if not save(after) { return }
+  if not await save(after) { return }
 
   take_the_lead()
   @before_move = before
@@ -97,18 +109,19 @@ pub fn ask_for_kit(kit_number: Int, question: Text, detail: Text) {
     is_destructive: true,
   ) {
     // Another tab may have taken a new kit while the question was open.
-    if @kit_changes == asked_about { rescue(kit_number) }
+    if @kit_changes == asked_about { await rescue(kit_number) }
   }
 }
 
 fn rescue(kit_number: Int) {
-  if save(Game(kit_number)) { drop_the_show() }
+  if await save(Game(kit_number)) { drop_the_show() }
 }
 
 // If the save has changed since this tab last heard of it, this catches up instead, and returns
 // false.
 fn save(next: Game) -> Bool {
   seen = (@current, @is_save_refused)
+  await until @is_restored
   @earlier_save.read_again()
   @saved.read_again()
   if (@current, @is_save_refused) != seen { return false }

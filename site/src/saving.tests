@@ -15,7 +15,7 @@ test "lessons outlast a reload, and a reload can't take back a miss" {
   expect tally(tab) == [1, 1, 0, 4] and is_gold(tab, 15.0, 185.0)
 }
 
-// A test can't kill its browser, so this looks in the one area that outlasts that.
+// A page test can't kill its browser, so this looks in the one area that outlasts that.
 test "a move is saved where a crash can't take it" {
   tab = open_game()
   tab.click("Hand-feed")

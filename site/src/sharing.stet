@@ -61,6 +61,7 @@ task open_link {
 
   number = play.linked_kit else return
   linked = Game(number)
+  await until play.is_restored
   if play.current != linked {
     detail = "The link gives you a newly rescued {name_of(linked)},"
       + " and your diary of {name_of(play.current)} won't be kept."
