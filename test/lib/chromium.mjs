@@ -115,6 +115,17 @@ class Browser {
     await this.until(() => document.querySelector("canvas") != null)
   }
 
+  // This puts the text in place of the game that's saved, so there has to be one.
+  async openSave(text) {
+    await this.goTo("/empty")
+    await this.run(text => (localStorage[Object.keys(localStorage).find(key => key.endsWith("/fennec"))] = text), text)
+    await this.openGame()
+  }
+
+  async setFontSize(pixels) {
+    await this.send("Page.setFontSizes", { fontSizes: { standard: pixels } })
+  }
+
   async resize(width, height) {
     await this.send("Emulation.setDeviceMetricsOverride", { width, height, deviceScaleFactor: 1, mobile: false })
   }
@@ -144,6 +155,10 @@ class Browser {
       x: picture.x + (480 + cm * 1.54 * Math.sin(angle)) * scale,
       y: picture.y + (276 + cm * 1.54 * 0.66 * Math.cos(angle)) * scale,
     }
+  }
+
+  async moveMouse(place) {
+    await this.send("Input.dispatchMouseEvent", { type: "mouseMoved", ...place })
   }
 
   async bury(bearing, cm) {

@@ -1,0 +1,55 @@
+// What the scripts about a lesson's figures share.
+import assert from "node:assert/strict"
+import { readFileSync } from "node:fs"
+
+// The careful keeper's Itri at the dusk of night 5, as an earlier build saved her.
+export const itriAtDusk5 = readFileSync(new URL("itri_at_dusk_5.json", import.meta.url), "utf8")
+
+export async function openSave(browser, text) {
+  await browser.openGame()
+  await browser.press("Hand-feed")
+  await browser.sees("takes the beetle")
+  await browser.openSave(text)
+}
+
+export async function aimAt(browser, bearing, cm) {
+  await browser.moveMouse(await browser.pixelOf(bearing, cm))
+  await browser.until(() => document.querySelector(".lesson-tag") != null)
+}
+
+export async function stopAiming(browser) {
+  await browser.moveMouse({ x: 1, y: 1 })
+  await browser.until(() => document.querySelector(".lesson-tag") == null)
+}
+
+export const boxes = (browser, selector) =>
+  browser.run(selector => [...document.querySelectorAll(selector)].map(it => it.getBoundingClientRect().toJSON()), selector)
+
+const overlap = (a, b) => a.left < b.right && b.left < a.right && a.top < b.bottom && b.top < a.bottom
+
+// A grown kit's ears reach this far up the picture's 620 units, and all of the pit is lower still.
+const highestEar = 135
+
+// `least` is the smallest font that the figures may have, in pixels.
+export async function expectFiguresClear(browser, least, where) {
+  const [[picture], [tag]] = [await boxes(browser, "canvas"), await boxes(browser, ".lesson-tag")]
+  const ground = { ...picture, top: picture.top + (picture.height * highestEar) / 620 }
+  assert(!overlap(tag, ground), `${where}: the figures cover the kit or the pit`)
+  for (const part of ["h1", ".night", ".beetles li", ".belly", ".refused-save", ".controls", ".notebook"]) {
+    assert(!(await boxes(browser, part)).some(box => overlap(box, tag)), `${where}: the figures run into ${part}`)
+  }
+
+  const lines = await browser.run(() =>
+    [...document.querySelectorAll(".lesson-tag > *")].map(line => {
+      const text = document.createRange()
+      text.selectNodeContents(line)
+      return { ...text.getBoundingClientRect().toJSON(), font: parseFloat(getComputedStyle(line).fontSize) }
+    }),
+  )
+
+  assert.equal(lines.length, 4)
+  for (const { left, right, bottom, font } of lines) {
+    assert(picture.left <= left && right <= picture.right && bottom <= tag.bottom, `${where}: a line is cut off`)
+    assert(font >= least - 0.01, `${where}: a line is only ${font} pixels`)
+  }
+}
