@@ -142,9 +142,11 @@ class Browser {
       return button != null && document.activeElement == button
     }, label)
 
-    for (const type of ["keyDown", "keyUp"]) {
-      await this.send("Input.dispatchKeyEvent", { type, key: "Enter", text: "\r", windowsVirtualKeyCode: 13 })
-    }
+    await this.pressKey("Enter", "\r")
+  }
+
+  async pressKey(key, text) {
+    for (const type of ["keyDown", "keyUp"]) await this.send("Input.dispatchKeyEvent", { type, key, text })
   }
 
   // Where a place in the pit is in the window. This is worked out apart from the page's own geometry.

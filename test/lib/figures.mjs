@@ -17,13 +17,12 @@ export async function aimAt(browser, bearing, cm) {
   await browser.until(() => document.querySelector(".lesson-tag") != null)
 }
 
-export async function stopAiming(browser) {
-  await browser.moveMouse({ x: 1, y: 1 })
-  await browser.until(() => document.querySelector(".lesson-tag") == null)
+// The keys' aim stays as the window changes. A far, deep beetle has the widest figures.
+export async function aimByKeys(browser) {
+  await browser.run(() => document.querySelector("canvas").focus({ preventScroll: true }))
+  for (const key of ["3", ...Array(18).fill("ArrowDown")]) await browser.pressKey(key)
+  await browser.sees("straight ahead, 3.0 m")
 }
-
-export const boxes = (browser, selector) =>
-  browser.run(selector => [...document.querySelectorAll(selector)].map(it => it.getBoundingClientRect().toJSON()), selector)
 
 const overlap = (a, b) => a.left < b.right && b.left < a.right && a.top < b.bottom && b.top < a.bottom
 
@@ -32,20 +31,27 @@ const highestEar = 135
 
 // `least` is the smallest font that the figures may have, in pixels.
 export async function expectFiguresClear(browser, least, where) {
-  const [[picture], [tag]] = [await boxes(browser, "canvas"), await boxes(browser, ".lesson-tag")]
+  const { picture, tag, lines, others } = await browser.run(() => {
+    const all = selector => [...document.querySelectorAll(selector)]
+    const box = part => part.getBoundingClientRect().toJSON()
+    return {
+      picture: all("canvas").map(box)[0],
+      tag: all(".lesson-tag").map(box)[0],
+      lines: all(".lesson-tag > *").map(line => {
+        const text = document.createRange()
+        text.selectNodeContents(line)
+        return { ...box(text), font: parseFloat(getComputedStyle(line).fontSize) }
+      }),
+      others: all("h1, .night, .beetles li, .belly, .refused-save, .controls, .notebook").map(part => ({
+        ...box(part),
+        name: part.ariaLabel ?? part.innerText,
+      })),
+    }
+  })
+
   const ground = { ...picture, top: picture.top + (picture.height * highestEar) / 620 }
   assert(!overlap(tag, ground), `${where}: the figures cover the kit or the pit`)
-  for (const part of ["h1", ".night", ".beetles li", ".belly", ".refused-save", ".controls", ".notebook"]) {
-    assert(!(await boxes(browser, part)).some(box => overlap(box, tag)), `${where}: the figures run into ${part}`)
-  }
-
-  const lines = await browser.run(() =>
-    [...document.querySelectorAll(".lesson-tag > *")].map(line => {
-      const text = document.createRange()
-      text.selectNodeContents(line)
-      return { ...text.getBoundingClientRect().toJSON(), font: parseFloat(getComputedStyle(line).fontSize) }
-    }),
-  )
+  for (const other of others) assert(!overlap(tag, other), `${where}: the figures run into "${other.name}"`)
 
   assert.equal(lines.length, 4)
   for (const { left, right, bottom, font } of lines) {
