@@ -18,7 +18,7 @@ It's written in Stet, whose pages are experimental. It has only been tried in Ch
 - **The two chances are estimates,** in whole percents: within 5 points of the truth for a lesson, and within 10 for a trial. The other figures are exact. A lesson is tried with 1,005 evenly spread lucks, and a trial is imagined 800 times, the same for every kit. So 0% and 100% aren't promises.
 - **Forecasts never know the luck to come,** and weighing makes no move and writes no save.
 - **A finger only aims.** A tap in the pit sets the aim, and "Bury here" buries that beetle, once. A tap outside the pit clears the aim, and so does any move or new kit, in any tab. A tap does nothing when you can't bury.
-- **The picture.** A lesson's figures cover neither the pit nor the kit, and the pit doesn't move when they come or go. They're at the top of the sky, or below the picture on a phone, which is a window up to 600 pixels wide, or up to 960 wide and 500 high. The pit's labels are at least 10 pixels high, and where there's no gold it has no edge, solid or dashed.
+- **The picture.** With the browser's font at 16 to 24 pixels, a lesson's figures are clear of the pit, the kit, the title, the night, the beetles and the belly. The pit doesn't move when they come or go. They're at the top of the sky, or below the picture where large type leaves the sky no room. They're below it on a phone too, which is a window up to 600 pixels wide, or up to 960 wide and 500 high. The pit's labels are at least 10 pixels high, and where there's no gold it has no edge, solid or dashed.
 
 ## Sending a kit to a friend
 
@@ -71,7 +71,7 @@ These are only tested:
 - That the game can be won. A simulated keeper who works at the gold's edge releases each of eight kits within a week, and five lazier keepers do worse.
 - That the advice never denies gold that's there, that the page gives it for the chosen depth, and that the advice to hand-feed an empty kit, or to sleep after the last beetle, comes first.
 - Links: that a linked kit is the very kit that Start over comes to, what's copied, and the question when there's a saved game. A stand-in plays the browser that won't copy.
-- The page: its figures, where a lesson's are put, readiness, the forecasts, the recommended button, the gold and its two edges, the labels, the fan and the holes, the pointer, a finger's aim and the keys, saving, which save counts and the message about a refused one, the questions, the choice of depth, two tabs at once, and windows from 320 pixels wide.
+- The page: its figures, where a lesson's are put, readiness, the forecasts, the recommended button, the gold and its two edges, the labels, the fan and the holes, the pointer, a finger's aim and the keys, saving, which save counts and the message about a refused one, the questions, the choice of depth, two tabs at once, windows from 320 pixels wide, and a lesson's figures in large type.
 - A crash: scripts kill a real Chromium and then open a link, and hold back the save's return to see that nothing is asked or saved before it. The page knows that the save is back because Stet answers no call about a file until then. Stet doesn't promise that, so test/restoring.mjs would fail if it changed.
 
 The message about a refused save is marked as an alert, and a lesson's figures and the answer to "Copy link" as a status, but no screen reader has been tried. Nor has a real phone. Sound is only tested not to break the page, and nobody has listened to it.

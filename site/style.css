@@ -49,21 +49,15 @@ canvas { display: block; width: 100%; height: auto; aspect-ratio: 960 / 620 }
 canvas.aiming { cursor: pointer }
 canvas:focus-visible { outline: 2px solid var(--gold); outline-offset: -7px }
 
-/* The kit can stray outside the pit, but even a grown one's ears never reach the top of the sky. */
+/* A lesson's tag goes below the picture, unless the sky has room for it. */
 .lesson-tag {
-  position: absolute;
-  top: 1cqw;
-  left: 50%;
   display: grid;
   margin: 0;
-  padding: 4px 10px;
-  translate: -50%;
-  border-radius: 8px;
+  padding: 8px 4px;
   background: #0f0d22c8;
-  font-size: 0.75rem;
+  font-size: 0.85rem;
   line-height: 1.35;
   text-align: center;
-  white-space: nowrap;
   pointer-events: none;
 }
 
@@ -72,7 +66,7 @@ main.dark .forecast { color: var(--gold) }
 /* It lies over the sky, so that the sand doesn't move under the pointer when it goes. */
 .refused-save {
   position: absolute;
-  inset: 84px 12px auto;
+  inset: calc(1cqw + 5rem) 12px auto;
   width: fit-content;
   margin: 0 auto;
   padding: 6px 14px;
@@ -221,9 +215,24 @@ dialog.leaf { width: min(44rem, 100vw - 24px); max-width: none }
   .notebook { display: grid; grid-template-columns: repeat(auto-fit, minmax(230px, 1fr)) }
 }
 
-/* A phone's sky is too small for a lesson's tag, or scrolled out of sight if it's held sideways. */
-@media (max-width: 600px), (max-width: 960px) and (max-height: 500px) {
-  .lesson-tag { position: static; padding: 8px 12px; translate: none; border-radius: 0; font-size: 0.85rem }
+/* A phone's sky is too small for a lesson's tag, or scrolled out of sight if it's held sideways. The
+   tag grows with the browser's font, so the room that it needs is measured by that too. */
+@media (width > 960px), (width > 600px) and (width > 37.5em) and (height > 500px) {
+  @container (width >= 34.75rem) {
+    /* The kit can stray outside the pit, but even a grown one's ears never reach the top of the sky. */
+    .lesson-tag {
+      position: absolute;
+      top: 1cqw;
+      left: 50%;
+      padding: 4px 10px;
+      translate: -50%;
+      border-radius: 8px;
+      font-size: 0.75rem;
+      white-space: nowrap;
+    }
+
+    .scoreboard h1 { font-size: min(1.75rem, 5cqw - 0.75rem) }
+  }
 }
 
 /* On a phone the sky is too small to write on, so the scoreboard goes above it. */
