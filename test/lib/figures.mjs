@@ -24,6 +24,10 @@ export async function aimByKeys(browser) {
   await browser.sees("straight ahead, 3.0 m")
 }
 
+export async function expectNoFigures(browser) {
+  await browser.until(() => document.querySelector(".lesson-tag") == null)
+}
+
 const overlap = (a, b) => a.left < b.right && b.left < a.right && a.top < b.bottom && b.top < a.bottom
 
 // A grown kit's ears reach this far up the picture's 620 units, and all of the pit is lower still.
