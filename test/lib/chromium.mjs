@@ -163,6 +163,11 @@ class Browser {
     await this.send("Input.dispatchMouseEvent", { type: "mouseMoved", ...place })
   }
 
+  async tap(place) {
+    await this.send("Input.dispatchTouchEvent", { type: "touchStart", touchPoints: [place] })
+    await this.send("Input.dispatchTouchEvent", { type: "touchEnd", touchPoints: [] })
+  }
+
   async bury(bearing, cm) {
     const place = await this.pixelOf(bearing, cm)
     for (const type of ["mousePressed", "mouseReleased"]) {
