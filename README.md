@@ -18,7 +18,7 @@ It's written in Stet, whose pages are experimental. It has only been tried in Ch
 - **The two chances are estimates,** in whole percents: within 5 points of the truth for a lesson, and within 10 for a trial. The other figures are exact. A lesson is tried with 1,005 evenly spread lucks, and a trial is imagined 800 times, the same for every kit. So 0% and 100% aren't promises.
 - **Forecasts never know the luck to come,** and weighing makes no move and writes no save.
 - **A finger only aims.** A tap in the pit sets the aim, and "Bury here" buries that beetle, once. A tap outside the pit clears the aim, and so does any move or new kit, in any tab. A tap does nothing when you can't bury.
-- **The picture.** With the browser's font at 16 to 24 pixels, a lesson's figures are clear of the pit, the kit, the title, the night, the beetles and the belly. The pit doesn't move when they come or go. They're at the top of the sky, or below the picture where large type leaves the sky no room. They're below it on a phone too, which is a window up to 600 pixels wide, or up to 960 wide and 500 high. The pit's labels are at least 10 pixels high, and where there's no gold it has no edge, solid or dashed.
+- **The picture.** With the browser's font at 16 to 24 pixels, a lesson's figures are clear of the pit, the kit, the title, the night, the beetles and the belly. The pit doesn't move when they come or go, even with scrollbars that take up room. They're at the top of the sky, or below the picture where large type leaves the sky no room. They're below it on a phone too, which is a window up to 600 pixels wide, or up to 960 wide and 500 high. The pit's labels are at least 10 pixels high, and where there's no gold it has no edge, solid or dashed.
 
 ## Sending a kit to a friend
 
@@ -92,6 +92,7 @@ The message about a refused save is marked as an alert, and a lesson's figures a
 - The ears stop at an adult's 150 mm, by night 19 at the latest. Both may grow 7 mm in one sleep.
 - A new kit starts with Shallow chosen, in every tab that shows it. Otherwise a tab keeps its choice of depth until it's reloaded, from night to night too.
 - A tap just outside the pit counts as its edge, as a click does. A finger that scrolls the page doesn't aim, and a pen buries as a mouse does.
+- A window up to 960 pixels wide always has its scrollbar, and the page's foot keeps room for figures that go below the picture. Above 600 pixels it keeps none for "Bury here". So if that button takes a row of its own, and you've scrolled to the very foot, the page slips by that row as it goes.
 - While the mouse is over the pit, its aim shows in place of a finger's, with no "Bury here". The arrow keys and Enter go on from a finger's aim, and Escape clears it.
 - Only one kit's diary is kept. So Start over asks first, and so does rescuing another kit after a release. A double click or a held key doesn't answer the question that it opened.
 - A link asks about any saved game but its own kit as it was rescued. So `?kit=2` offers a fresh Itri to someone who's raising Itri. A yes saves the new kit at once.

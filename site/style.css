@@ -52,6 +52,8 @@ canvas:focus-visible { outline: 2px solid var(--gold); outline-offset: -7px }
 /* A lesson's tag goes below the picture, unless the sky has room for it. */
 .lesson-tag {
   display: grid;
+  align-content: center;
+  min-height: var(--tag-height);
   margin: 0;
   padding: 8px 4px;
   background: #0f0d22c8;
@@ -60,6 +62,13 @@ canvas:focus-visible { outline: 2px solid var(--gold); outline-offset: -7px }
   text-align: center;
   pointer-events: none;
 }
+
+/* The page keeps room for the tag at its foot. If its length changed, the pit could move. */
+main { --tag-height: calc(4.6rem + 16px) }
+main:not(:has(.lesson-tag)) .notebook { margin-bottom: var(--tag-height) }
+
+/* Here the tag's longest line may wrap. */
+@media (width < 18em) { main { --tag-height: calc(5.75rem + 16px) } }
 
 main.dark .forecast { color: var(--gold) }
 
@@ -211,6 +220,8 @@ dialog.leaf { width: min(44rem, 100vw - 24px); max-width: none }
 }
 
 @media (max-width: 960px) {
+  /* Bury here may add a row, and a scrollbar that came with it would narrow the picture. */
+  html { overflow-y: scroll }
   main { grid-template-columns: minmax(0, 1fr); align-content: start }
   .notebook { display: grid; grid-template-columns: repeat(auto-fit, minmax(230px, 1fr)) }
 }
@@ -218,6 +229,9 @@ dialog.leaf { width: min(44rem, 100vw - 24px); max-width: none }
 /* A phone's sky is too small for a lesson's tag, or scrolled out of sight if it's held sideways. The
    tag grows with the browser's font, so the room that it needs is measured by that too. */
 @media (width > 960px), (width > 600px) and (width > 37.5em) and (height > 500px) {
+  /* If the tag is below the picture here, the notebook is beside it, and is the longer column. */
+  main { --tag-height: 0px }
+
   @container (width >= 34.75rem) {
     /* The kit can stray outside the pit, but even a grown one's ears never reach the top of the sky. */
     .lesson-tag {
@@ -257,4 +271,6 @@ dialog.leaf { width: min(44rem, 100vw - 24px); max-width: none }
   #trial-chance { width: 100%; margin: 0; text-align: center }
   .choices button { flex: 1; padding-inline: 3px }
   .choices .bury { flex-basis: 100%; order: -1 }
+  /* The page's foot keeps room for that row too. */
+  main:not(:has(.bury)) { padding-bottom: calc(14px + 48px) }
 }
