@@ -152,3 +152,20 @@ test "moves that couldn't be saved are saved with the next one that can be" {
   tab.reload()
   expect tally(tab) == [3, 0, 0, 3]
 }
+
+const itri_at_dusk_5: [u8] = embed "../../test/lib/itri_at_dusk_5.json"
+
+test "a game from before lessons kept the aim opens on the same night, ears, belly and diary" {
+  tab = open_game()
+  tab.store(:unsent, "fennec", itri_at_dusk_5.utf8_lossy())
+  tab.reload()
+  expect tab.is_visible("Night 5 · Dusk") and tab.texts(css(".belly")) == ["Peckish"]
+  expect tab.attribute(css(".hearing svg"), "aria-label")
+    == some("The west ear is 94 mm long, and the east 82.")
+
+  tab.click("Diary")
+  wait(400ms)
+  for ears in ["60 and 60 mm", "69 and 65 mm", "78 and 71 mm", "86 and 76 mm"] {
+    expect tab.count(css("tbody tr", showing: ears)) == 1
+  }
+}
