@@ -8,7 +8,7 @@ Choose a depth, and press the sand to bury a beetle. A fan shows where the kit t
     stet prove          # proves the claims
     stet test --scripts # runs the tests, which need Node 22.15 or later, and Chromium
 
-It's written in Stet, whose pages are experimental. It has only been tried in Chromium.
+It's written in Stet, whose pages are experimental. It has only been tried in Chromium, and it isn't made for high-contrast themes.
 
 ## Weighing a lesson or a trial
 
@@ -82,8 +82,8 @@ The message about a refused save is marked as an alert, and a lesson's figures a
 - Bearing and depth are learned, from the lag and the difference in loudness between the ears. The kit knows distance from birth, and can feel how far apart its ears stand, which is how a find teaches it about the directions to each side. This is a game's model, and not a zoologist's.
 - The kit wakes with two thirds of a bellyful. A catch adds a third, and any other hunt costs one. At one third it hears worse, and when it's empty it has to be hand-fed, which uses one of the night's beetles, even in a trial.
 - If a lesson would spoil the aim at its own bearing, the kit learns the lags just beside that bearing in full, as it heard them, for as few degrees as will do. That's about one find in 400 for a haphazard keeper. The rules judge this by the true lag, which the kit is never told. In a hand-edited save with a decoy, a find still changes nothing 35° or more away, even if the decoy then draws the aim off.
-- A trial has to be seen through, and its finds teach like any others. Failing one only costs the night.
-- The gold is worked out for a fed kit with no noise, so a beetle near its edge may go either way, and now and then one 40 cm inside is missed more often than not. An unsure kit creeps closer before it digs. So the gold can reach a little farther for a deeper, fainter beetle, and can draw in a little when a lesson makes the kit bolder.
+- A trial has to be seen through, and its finds teach like any others. Failing one only costs the night. It goes on behind a question, such as a link's.
+- The gold is worked out for a fed kit with no noise, so a beetle near its edge may go either way, and now and then one 40 cm inside is missed more often than not. An unsure kit creeps closer before it digs. So the gold can reach a little farther for a deeper, fainter beetle, and can draw in when a lesson makes the kit bolder. That can cost a nearby beetle nearly all of its chance.
 - Luck is fixed by the kit and the night, and a move is saved as it's made, so a reload changes nothing. Without a link, everyone starts with the same kit, Itri, who is kit 2.
 - If another tab goes on to a later night or a new kit while this one is asking whether to end the old one, a yes does nothing. A kit is told by its diary as well as its number, so the Itri of a new game is a new kit too. A tab that has missed another's save catches up at its next move, in place of making it.
 - After a crash, the page may show an older game for a moment, until the save is put back. A link's question waits for that. So does a move or a new kit, which is dropped if another game comes back.
@@ -94,9 +94,10 @@ The message about a refused save is marked as an alert, and a lesson's figures a
 - A tap just outside the pit counts as its edge, as a click does. A finger that scrolls the page doesn't aim, and a pen buries as a mouse does.
 - A window up to 960 pixels wide always has its scrollbar, and the page's foot keeps room for figures that go below the picture. Above 600 pixels it keeps none for "Bury here". So if that button takes a row of its own, and you've scrolled to the very foot, the page slips by that row as it goes.
 - While the mouse is over the pit, its aim shows in place of a finger's, with no "Bury here". The arrow keys and Enter go on from a finger's aim, and Escape clears it.
+- On a phone held sideways, the Diary may open scrolled down.
 - Only one kit's diary is kept. So Start over asks first, and so does rescuing another kit after a release. A double click or a held key doesn't answer the question that it opened.
 - A link asks about any saved game but its own kit as it was rescued. So `?kit=2` offers a fresh Itri to someone who's raising Itri. A yes saves the new kit at once.
-- Once a link's question is answered, or on a first visit once any tab has saved a game, the address loses everything after its path. So a reload carries on with the saved game, and doesn't ask again.
+- Once a link's question is answered, or on a first visit once any tab has saved a game, the address loses everything after its path. So a reload carries on with the saved game, and doesn't ask again. Where the page's path begins with two slashes, the link stays, and a reload does ask again.
 
 ## The code
 

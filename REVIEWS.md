@@ -1,5 +1,7 @@
 # Reviews
 
+Bugs 1, 2, 3, 5 and 6 below have been fixed. The owner has settled bug 4 and the questions, and README.md gives the answers.
+
 ## 2027-01-08, at e45cdc1
 
 I drove the built page in real Chromium, by mouse, touch and keys. I tried 16 odd links, Back and Forward, double presses and held keys, a second tab during a trial, blocked storage, a refused clipboard, a killed browser, and a lesson's figures at 180 window sizes. Three linked kits, played on the page to their release, saved exactly what the rules give outside it, and every sleep kept to its forecast. Through the rules alone, the careful keeper released each of 300 random kits by night 9, and I compared the kit's aim before and after 14,180 finds. I tried no other browser, real phone or screen reader.
