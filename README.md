@@ -92,6 +92,7 @@ The message about a refused save is marked as an alert, and a lesson's figures a
 - The ears stop at an adult's 150 mm, by night 19 at the latest. Both may grow 7 mm in one sleep.
 - A new kit starts with Shallow chosen, in every tab that shows it. Otherwise a tab keeps its choice of depth until it's reloaded, from night to night too.
 - A tap just outside the pit counts as its edge, as a click does. A finger that scrolls the page doesn't aim, and a pen buries as a mouse does.
+- With very large type on a narrow phone, the caption and the buttons are cut off at the right. That begins at a font of 18 pixels in a window 320 wide, at 21 in one 360 wide, and at 23 in one 390 wide.
 - A window up to 960 pixels wide always has its scrollbar, and the page's foot keeps room for figures that go below the picture. Above 600 pixels it keeps none for "Bury here". So if that button takes a row of its own, and you've scrolled to the very foot, the page slips by that row as it goes.
 - While the mouse is over the pit, its aim shows in place of a finger's, with no "Bury here". The arrow keys and Enter go on from a finger's aim, and Escape clears it.
 - On a phone held sideways, the Diary may open scrolled down.
