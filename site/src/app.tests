@@ -4,7 +4,10 @@ import test_tabs { BrowserTab, becomes_true, css, wait }
 import ./rules/game { Game }
 import ./rules/ground { Beetle, Depth, lookout }
 import ./rules/hunt { no_noise }
-import ./helpers { aim_at, give_lesson, is_gold, news, open_game, pixel_of, press_sand, sand_color }
+import ./helpers {
+  aim_at, fast_forward, give_lesson, has_no_save, is_gold, news, notebook, open_game, pixel_of,
+  press_sand, sand_color, tally,
+}
 
 with test_tabs
 
@@ -151,4 +154,68 @@ test "the page fits a phone, where a press lands in the same place" {
   give_lesson(tab, 0.0, 120.0)
   expect news(tab) == "Caught! Itri's map is corrected straight ahead."
   expect not tab.overflows_horizontally(css("html"))
+}
+
+fn figures(tab: BrowserTab) -> List<Text> { tab.texts(css(".lesson-tag *")) }
+
+test "the arrow keys stop at the pit's corners" {
+  set_time_limit(120s)
+  tab = open_game()
+  tab.focus(css("canvas"))
+  for key in ["right", "down"] {
+    for _ in 0..20 { tab.press(key) }
+  }
+
+  expect figures(tab) == [
+    "70° east, 3.0 m",
+    "A find corrects aim 80%, depth 8%",
+    "Chance of a find: 0%",
+    "If found: 2% ready, 15.9° off",
+  ]
+
+  for key in ["left", "up"] {
+    for _ in 0..40 { tab.press(key) }
+  }
+
+  expect figures(tab) == [
+    "70° west, 0.8 m",
+    "A find corrects aim 12%, depth 8%",
+    "Chance of a find: 100%",
+    "If found: 0% ready, 16.6° off",
+  ]
+}
+
+test "Space aims and then buries, and the catch leaves the kit too full to be hand-fed" {
+  set_time_limit(120s)
+  tab = open_game()
+  tab.press_in(css("canvas"), "space")
+  expect figures(tab)[0] == "straight ahead, 1.2 m" and has_no_save(tab)
+  tab.press("ctrl+right")
+  expect figures(tab)[0] == "straight ahead, 1.2 m"
+
+  tab.press("space")
+  fast_forward(tab, 10s)
+  expect news(tab) == "Caught! Itri's map is corrected straight ahead."
+  expect notebook(tab) == ["16.3° off", "4%"] and tab.texts(css(".belly")) == ["Full"]
+  expect tab.is_disabled("Hand-feed")
+  tab.press("h")
+  expect tally(tab) == [1, 0, 0, 5]
+}
+
+test "a held Enter only aims, and F turns Fast on and off" {
+  tab = open_game()
+  tab.focus(css("canvas"))
+  tab.key_down("enter")
+  for _ in 0..10 {
+    wait(200ms)
+    tab.key_repeat("enter")
+  }
+
+  tab.key_up("enter")
+  expect figures(tab)[0] == "straight ahead, 1.2 m"
+  expect tally(tab) == [0, 0, 0, 6] and has_no_save(tab)
+  for is_on in [true, false] {
+    tab.press("f")
+    expect tab.attribute("Fast", "aria-pressed") == "{is_on}"
+  }
 }

@@ -68,6 +68,12 @@ pub fn news(tab: BrowserTab) -> Text { tab.texts(css(".caption strong")).join(""
 
 pub fn advice(tab: BrowserTab) -> Text { tab.texts(css(".caption span")).join("") }
 
+pub fn notebook(tab: BrowserTab) -> List<Text> { tab.texts(css(".notebook output")) }
+
+pub fn has_no_save(tab: BrowserTab) -> Bool {
+  tab.stored_keys(:unsent).is_empty() and tab.stored_keys(:local).is_empty()
+}
+
 pub fn chosen_depth(tab: BrowserTab) -> Text {
   tab.attribute(css(".depths [aria-pressed='true']"), "aria-label") else panic("it has no label")
 }

@@ -1,16 +1,10 @@
 import json
-import test_tabs { BrowserTab, css, role, wait }
-import ./helpers { chosen_depth, give_lesson, news, open_game, tally }
+import test_tabs { BrowserTab, role, wait }
+import ./helpers { chosen_depth, give_lesson, has_no_save, news, notebook, open_game, tally }
 import ./rules/game { Game }
 import ./rules/keepers { Keeper }
 
 with test_tabs
-
-fn notebook(tab: BrowserTab) -> List<Text> { tab.texts(css(".notebook output")) }
-
-fn has_no_save(tab: BrowserTab) -> Bool {
-  tab.stored_keys(:unsent).is_empty() and tab.stored_keys(:local).is_empty()
-}
 
 fn is_asking(tab: BrowserTab) -> Bool { tab.is_visible("Take a new kit") }
 
@@ -57,6 +51,9 @@ test "the first kit in the address is read, and the rest is ignored" {
   tab = open_game()
   for (query, name, error) in [
     ("kit=1", "Azru", "17.6"),
+    ("kit=5", "Nour", "16.9"),
+    ("kit=6", "Zuzu", "16.7"),
+    ("kit=8", "Tafat", "17.7"),
     ("kit=999999", "Sahel", "17.6"),
     ("kit=12&kit=7", "Anzar", "17.5"),
     ("from=mail&kit=7#top", "Sahel", "16.6"),

@@ -2,6 +2,7 @@ import test_tabs { css, wait }
 import ./helpers { fast_forward, news, open_game, press_sand, tally }
 import ./rules/game { Game, Move }
 import ./rules/ground { Beetle }
+import ./rules/keepers { Keeper }
 
 with test_tabs
 
@@ -19,6 +20,16 @@ test "the diary keeps catches, misses and hand-fed meals apart" {
   expect tab.texts(css("tbody tr")).filter(row => row != "")
     == ["1 Practice 60 and 60 mm 3 2 1", "2 Practice 69 and 65 mm 0 1 0"]
   expect tab.bounding_box(css("table")).width < tab.bounding_box(css("dialog")).width
+}
+
+test "two presses on the diary's Night put the last night first" {
+  tab = open_game(saved: Keeper.careful.game_at_dusk(2, 9))
+  tab.click("Diary")
+  wait(400ms)
+  for _ in 0..2 { tab.click("Night") }
+  rows = tab.texts(css("tbody tr")).filter(row => row != "")
+  expect rows.map(row => row.first_bytes(2)).join("") == "7 6 5 4 3 2 1 "
+  expect rows[0] == "7 Trial 110 and 93 mm 10 0 0"
 }
 
 test "starting over asks first, and drops a hunt that's under way" {

@@ -1,6 +1,6 @@
 import json
-import test_tabs { becomes_true, css, wait }
-import ./helpers { fast_forward, give_lesson, news, open_game, tally }
+import test_tabs { BrowserTab, becomes_true, css, wait }
+import ./helpers { advice, fast_forward, news, notebook, open_game, tally }
 import ./rules/game { Game }
 import ./rules/keepers { Keeper }
 
@@ -74,4 +74,51 @@ test "a tab that was following runs the trial that it begins" {
   wait(1s)
   expect not tab.is_visible("Carry on here") and other.is_visible("Carry on here")
   expect tally(other)[3] == 9
+}
+
+fn hold_itris_last_trial_for_three_catches() -> BrowserTab {
+  tab = open_game(saved: Keeper.careful.game_at_dusk(2, 7))
+  expect tab.is_visible("Chance of going home tonight: 97%")
+  tab.click("Hold the trial")
+  expect becomes_true(30s, () => tally(tab) == [3, 0, 0, 7])
+  tab
+}
+
+fn expect_itri_went_home(tab: BrowserTab) {
+  expect news(tab) == "Itri caught 10 of 10 unaided, and doesn't need you any more."
+  expect advice(tab) == "That was the whole idea." and notebook(tab) == ["0.9° off", "100%"]
+}
+
+test "a trial goes on by itself after a reload, and ends just as it does with none" {
+  set_time_limit(120s)
+  tab = hold_itris_last_trial_for_three_catches()
+  if each(true, false) { tab.reload() }
+  fast_forward(tab, 70s)
+  expect_itri_went_home(tab)
+}
+
+test "a trial goes on behind a link's question, and a no leaves the kit released" {
+  set_time_limit(120s)
+  tab = hold_itris_last_trial_for_three_catches()
+  tab.visit("/?kit=7")
+  fast_forward(tab, 70s)
+  expect tab.is_visible("Start over with kit 7?")
+  expect_itri_went_home(tab)
+
+  tab.click("Cancel")
+  expect tab.is_visible("Itri goes home") and tab.address() == "/"
+}
+
+test "a half-taught kit fails its trial, and keeps what its finds taught it" {
+  set_time_limit(120s)
+  tab = open_game(saved: Keeper.careful.game_at_dusk(2, 4))
+  tab.click("Hold the trial")
+  for _ in 0..12 {
+    fast_forward(tab, 10s)
+    if tab.is_visible("Famished") and tab.is_visible("Hand-feed") { tab.click("Hand-feed") }
+  }
+
+  expect tally(tab) == [3, 6, 1, 0] and notebook(tab) == ["4.1° off", "72%"]
+  expect news(tab) == "Itri caught 3 of 10 unaided, and stays with you for now."
+  expect advice(tab) == "Sleep, and then practice where the gold runs short."
 }
