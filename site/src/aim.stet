@@ -3,6 +3,7 @@ import ./play
 import ./rules/forecast
 import ./rules/ground { Beetle, Depth }
 import ./rules/survey { Survey }
+import ./saving
 import ./scene/geometry { Point, at }
 
 pub var depth = Depth.shallow
@@ -55,7 +56,7 @@ task start_each_kit_shallow {
 
 // Every move and every new kit changes the game, whichever tab it came from.
 task forget_tap {
-  restart on play.current
+  restart on saving.current
 
   @tapped = none
 }

@@ -6,6 +6,7 @@ import ./notebook/hearing { Hearing }
 import ./notebook/map_chart { MapChart }
 import ./notebook/readiness { Readiness }
 import ./play
+import ./saving
 import ./scoreboard { Scoreboard }
 import ./sharing { BrowserCopier, Copier }
 import ./stage { Stage }
@@ -16,7 +17,7 @@ with Copier = BrowserCopier {}
 claim never uses Storage.set except [play.make, play.rescue]
 
 // Nor can it skip the check that it's replacing the game that this tab has seen.
-claim never uses Storage.set except [play.save]
+claim never uses Storage.set except [saving.write]
 
 // And a new kit is never taken without a yes.
 claim before play.rescue(_) { dialog.confirm returned true }
@@ -27,7 +28,7 @@ view Page() {
       <div class="stage">
         <Stage key={play.kit_changes}/>
         <Scoreboard/>
-        if play.is_save_refused {
+        if saving.is_refused {
           <p class="refused-save" role="alert">
             "Your saved game couldn't be read, so this is a new one."
           </p>

@@ -1,56 +1,21 @@
 // The game in hand, and how far the page has got with showing its latest move.
-import router
-import storage
 import widgets/dialog
+import ./saving
 import ./sound
 import ./acts { Act }
 import ./rules/game { Game, Move }
 import ./rules/hunt { Hunt, Listen }
-import ./rules/link { LinkNumber }
 import ./rules/survey { Survey }
-
-const first_kit = 2
-
-// Earlier builds saved the game here. It's only read, and counts only while there's no newer save.
-live earlier_save = storage.slot("fennec", Game(first_kit))
-
-// A move is saved as soon as it's made, so leaving in the middle of a hunt changes nothing. This
-// area outlasts a crash too.
-live saved =
-  storage.slot("fennec", Game(first_kit), area: :unsent, on.outside_change: follow_other_tab())
-
-// After a crash, the slot may begin with an older game or none, until the newest is put back.
-pub var is_restored = false
-
-// A slot doesn't say when that's over, but Storage answers no call about a file until it is.
-task wait_for_restore {
-  _ = await Storage.get_file("fennec")
-  @saved.read_again()
-  @is_restored = true
-}
-
-// A slot keeps the game that it last read or was given, even while its text is unreadable.
-live found: Game? = if @saved.is_unreadable {
-  @saved.found
-} else {
-  @saved.found else @earlier_save.found
-}
-
-pub live linked_kit: LinkNumber? = link.number_in(router.query("kit") else "")
-
-pub live current = @found else Game(@linked_kit else first_kit)
-pub live is_saved = @found is not none and not @saved.has_failed
-pub live is_save_refused = @found is none and (@saved.is_unreadable or @earlier_save.is_unreadable)
 
 // This goes up whenever the tab comes to another kit, whichever tab took it.
 pub var kit_changes = 0
-var last_seen = @current
+var last_seen = saving.current
 
 task notice_another_kit {
-  restart on @current
+  restart on saving.current
 
-  if not @current.goes_on_from(@last_seen) { @kit_changes += 1 }
-  @last_seen = @current
+  if not saving.current.goes_on_from(@last_seen) { @kit_changes += 1 }
+  @last_seen = saving.current
 }
 
 var before_move: Game? = none
@@ -67,20 +32,21 @@ pub var finished_hunts = List<Hunt>()
 pub var latest_hunt: Hunt? = none
 var listens_shown = 0
 
-pub live shown = @before_move else @current
+pub live shown = @before_move else saving.current
 pub live skill = Survey(@shown)
 pub live listen: Listen? = @latest_hunt?.listens.get(@listens_shown - 1)
 
-pub fn allows(move: Move) -> Bool { @before_move is none and @current.allows(move) }
+pub fn allows(move: Move) -> Bool { @before_move is none and saving.current.allows(move) }
 
+// A move is saved before it's shown, so leaving in the middle of a hunt changes nothing.
 pub action make(move: Move) {
   skip if running
 
   if not allows(move) { return }
-  before = @current
+  before = saving.current
   var after = copy before
   hunted = after.play(move)
-  if not await save(after) { return }
+  if not await saving.write(after) { return }
 
   take_the_lead()
   @before_move = before
@@ -97,7 +63,7 @@ pub fn toggle_hurry() { @is_hurried = not @is_hurried }
 pub action offer_new_kit(question: Text, detail: Text) {
   skip if running
 
-  await ask_for_kit(@current.kit_number +% 1, question, detail)
+  await ask_for_kit(saving.current.kit_number +% 1, question, detail)
 }
 
 pub fn ask_for_kit(kit_number: Int, question: Text, detail: Text) {
@@ -114,19 +80,7 @@ pub fn ask_for_kit(kit_number: Int, question: Text, detail: Text) {
 }
 
 fn rescue(kit_number: Int) {
-  if await save(Game(kit_number)) { drop_the_show() }
-}
-
-// If the save has changed since this tab last heard of it, this catches up instead, and returns
-// false.
-fn save(next: Game) -> Bool {
-  seen = (@current, @is_save_refused)
-  await until @is_restored
-  @earlier_save.read_again()
-  @saved.read_again()
-  if (@current, @is_save_refused) != seen { return false }
-  @saved.set(next)
-  true
+  if await saving.write(Game(kit_number)) { drop_the_show() }
 }
 
 // A trial goes on by itself, and waits only for a kit that has to be fed.
@@ -177,7 +131,7 @@ fn play_sound_for(next: Act) {
   }
 }
 
-fn follow_other_tab() {
+pub fn follow_other_tab() {
   @is_following = true
   drop_the_show()
 }

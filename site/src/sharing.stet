@@ -6,6 +6,7 @@ import ./narration { name_of }
 import ./play
 import ./rules/game { Game }
 import ./rules/link { LinkNumber }
+import ./saving
 
 // A test's browser never refuses to copy, so this port lets a test stand in for one that does.
 pub port Copier {
@@ -57,19 +58,19 @@ pub view KitLink(kit_number: Int) {
 
 // With no save, the game in hand is already the link's, and there's nothing to ask.
 task open_link {
-  restart on play.linked_kit
+  restart on saving.linked_kit
 
-  number = play.linked_kit else return
+  number = saving.linked_kit else return
   linked = Game(number)
-  await until play.is_restored
-  if play.current != linked {
+  await until saving.is_restored
+  if saving.current != linked {
     detail = "The link gives you a newly rescued {name_of(linked)},"
-      + " and your diary of {name_of(play.current)} won't be kept."
+      + " and your diary of {name_of(saving.current)} won't be kept."
     await play.ask_for_kit(number, "Start over with kit {number}?", detail)
   }
 
   // Taking the link out of the address lets a reload carry on with the saved game, unasked. The
   // router can't go to a path that begins with two slashes, so there a reload asks again.
-  await until play.is_saved
+  await until saving.is_saved
   router.replace(Href.on_this_site(window.location.pathname) else return)
 }
