@@ -1,4 +1,5 @@
 // Where the keeper is about to bury a beetle.
+import ./new_kit
 import ./play
 import ./rules/forecast
 import ./rules/ground { Beetle, Depth }
@@ -49,7 +50,7 @@ pub live lesson: Lesson? = if @preview is some(it) {
 pub fn choose(chosen: Depth) { @depth = chosen }
 
 task start_each_kit_shallow {
-  restart on play.kit_changes
+  restart on new_kit.arrivals
 
   @depth = :shallow
 }

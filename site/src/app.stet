@@ -2,6 +2,7 @@
 import widgets/dialog
 import ./toolbar { Toolbar }
 import ./controls { Controls }
+import ./new_kit
 import ./notebook/hearing { Hearing }
 import ./notebook/map_chart { MapChart }
 import ./notebook/readiness { Readiness }
@@ -14,19 +15,19 @@ import ./stage { Stage }
 with Copier = BrowserCopier {}
 
 // No handler can change the saved game, except by making a move or taking a new kit.
-claim never uses Storage.set except [play.make, play.rescue]
+claim never uses Storage.set except [play.make, new_kit.replace_kit]
 
 // Nor can it skip the check that it's replacing the game that this tab has seen.
 claim never uses Storage.set except [saving.write]
 
 // And a new kit is never taken without a yes.
-claim before play.rescue(_) { dialog.confirm returned true }
+claim before new_kit.replace_kit(_) { dialog.confirm returned true }
 
 view Page() {
   <main class="dark" on.keydown={toolbar.press_key(event)}>
     <section class="theater">
       <div class="stage">
-        <Stage key={play.kit_changes}/>
+        <Stage key={new_kit.arrivals}/>
         <Scoreboard/>
         if saving.is_refused {
           <p class="refused-save" role="alert">

@@ -4,6 +4,7 @@ import widgets/dialog
 import ./rules/night { catches_for_release }
 import ./aim
 import ./narration
+import ./new_kit
 import ./play
 import ./rules/forecast
 import ./rules/ground { Depth }
@@ -14,7 +15,7 @@ live caption =
 action end_night() {
   skip if running
 
-  asked_about = (play.kit_changes, play.shown.night_number())
+  asked_about = (new_kit.arrivals, play.shown.night_number())
   left = play.shown.tonight.beetles_left()
   if left > 0 {
     detail =
@@ -25,12 +26,7 @@ action end_night() {
   }
 
   // Another tab may have gone on to a later night while the question was open.
-  if (play.kit_changes, play.shown.night_number()) == asked_about { play.make(:sleep) }
-}
-
-fn offer_rescue() {
-  detail = "{narration.name_of(play.shown)}'s diary won't be kept."
-  play.offer_new_kit("Rescue another kit?", detail)
+  if (new_kit.arrivals, play.shown.night_number()) == asked_about { play.make(:sleep) }
 }
 
 pub view Controls() {
@@ -60,7 +56,11 @@ pub view Controls() {
         }
         :released => {
           <TrialCount/>
-          <button class="primary" disabled={play.act != :rest} on.click={offer_rescue()}>
+          <button
+            class="primary"
+            disabled={play.act != :rest}
+            on.click={new_kit.offer_next(:rescue_another)}
+          >
             "Rescue another kit"
           </button>
         }

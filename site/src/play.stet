@@ -1,22 +1,10 @@
 // The game in hand, and how far the page has got with showing its latest move.
-import widgets/dialog
 import ./saving
 import ./sound
 import ./acts { Act }
 import ./rules/game { Game, Move }
 import ./rules/hunt { Hunt, Listen }
 import ./rules/survey { Survey }
-
-// This goes up whenever the tab comes to another kit, whichever tab took it.
-pub var kit_changes = 0
-var last_seen = saving.current
-
-task notice_another_kit {
-  restart on saving.current
-
-  if not saving.current.goes_on_from(@last_seen) { @kit_changes += 1 }
-  @last_seen = saving.current
-}
 
 var before_move: Game? = none
 
@@ -59,29 +47,6 @@ pub action make(move: Move) {
 pub fn take_the_lead() { @is_following = false }
 
 pub fn toggle_hurry() { @is_hurried = not @is_hurried }
-
-pub action offer_new_kit(question: Text, detail: Text) {
-  skip if running
-
-  await ask_for_kit(saving.current.kit_number +% 1, question, detail)
-}
-
-pub fn ask_for_kit(kit_number: Int, question: Text, detail: Text) {
-  asked_about = @kit_changes
-  if await dialog.confirm(
-    question,
-    detail: detail,
-    accept: "Take a new kit",
-    is_destructive: true,
-  ) {
-    // Another tab may have taken a new kit while the question was open.
-    if @kit_changes == asked_about { await rescue(kit_number) }
-  }
-}
-
-fn rescue(kit_number: Int) {
-  if await saving.write(Game(kit_number)) { drop_the_show() }
-}
 
 // A trial goes on by itself, and waits only for a kit that has to be fed.
 task run_trial {
@@ -136,7 +101,7 @@ pub fn follow_other_tab() {
   drop_the_show()
 }
 
-fn drop_the_show() {
+pub fn drop_the_show() {
   perform.stop()
   @latest_hunt = none
   @finished_hunts.clear()

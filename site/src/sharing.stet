@@ -2,9 +2,7 @@
 import browser
 import icons { Icon }
 import router
-import ./narration { name_of }
-import ./play
-import ./rules/game { Game }
+import ./new_kit
 import ./rules/link { LinkNumber }
 import ./saving
 
@@ -56,18 +54,11 @@ pub view KitLink(kit_number: Int) {
   </div>
 }
 
-// With no save, the game in hand is already the link's, and there's nothing to ask.
 task open_link {
   restart on saving.linked_kit
 
   number = saving.linked_kit else return
-  linked = Game(number)
-  await until saving.is_restored
-  if saving.current != linked {
-    detail = "The link gives you a newly rescued {name_of(linked)},"
-      + " and your diary of {name_of(saving.current)} won't be kept."
-    await play.ask_for_kit(number, "Start over with kit {number}?", detail)
-  }
+  await new_kit.offer_linked(number)
 
   // Taking the link out of the address lets a reload carry on with the saved game, unasked. The
   // router can't go to a path that begins with two slashes, so there a reload asks again.

@@ -7,6 +7,7 @@ import ./aim
 import ./diary { Diary }
 import ./guide { Guide }
 import ./narration { name_of }
+import ./new_kit
 import ./play
 import ./rules/ground { Depth }
 import ./sharing { KitLink }
@@ -37,10 +38,9 @@ pub fn press_key(event: KeyEvent) {
   }
 }
 
-fn start_over() {
+fn close_diary_and_start_over() {
   @open_sheet = none
-  detail = "{name_of(play.shown)} will go to another keeper, along with this diary."
-  play.offer_new_kit("Start over?", detail)
+  new_kit.offer_next(:start_over)
 }
 
 pub view Toolbar() {
@@ -82,7 +82,7 @@ view DiaryDialog() {
     <KitLink key={play.shown.kit_number} kit_number={play.shown.kit_number}/>
     <Diary/>
     <footer>
-      <button on.click={start_over()}>"Start over"</button>
+      <button on.click={close_diary_and_start_over()}>"Start over"</button>
       <button class="primary" autofocus on.click={@open_sheet = none}>"Back to the sand"</button>
     </footer>
   </dialog.Dialog>
