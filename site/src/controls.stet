@@ -8,6 +8,7 @@ import ./new_kit
 import ./play
 import ./rules/forecast
 import ./rules/ground { Depth }
+import ./trial
 
 live caption =
   narration.caption(play.shown, play.skill, aim.depth, play.act, play.latest_hunt, play.listen)
@@ -45,8 +46,8 @@ pub view Controls() {
         :dusk => <PlanButtons/>
         :trial => {
           <TrialCount/>
-          if play.is_following {
-            <button on.click={play.take_the_lead()}>"Carry on here"</button>
+          if trial.is_following {
+            <button on.click={trial.take_the_lead()}>"Carry on here"</button>
           }
           <FeedButton/>
         }

@@ -1,15 +1,14 @@
-// The game in hand, and how far the page has got with showing its latest move.
-import ./saving
-import ./sound
+// Making a move, and playing it out as a series of acts.
 import ./acts { Act }
 import ./rules/game { Game, Move }
 import ./rules/hunt { Hunt, Listen }
 import ./rules/survey { Survey }
+import ./saving
+import ./sound
+import ./trial
 
+// This is shown in place of the game in hand, until an act comes that shows the move's result.
 var before_move: Game? = none
-
-// Only the tab that moved last runs a trial, or two would race each other through it.
-pub var is_following = false
 
 pub var act = Act.rest
 pub var progress = 0.0
@@ -36,7 +35,7 @@ pub action make(move: Move) {
   hunted = after.play(move)
   if not await saving.write(after) { return }
 
-  take_the_lead()
+  trial.take_the_lead()
   @before_move = before
   @latest_hunt = hunted
   @listens_shown = 0
@@ -44,17 +43,7 @@ pub action make(move: Move) {
   perform(acts.of_move(move, @latest_hunt))
 }
 
-pub fn take_the_lead() { @is_following = false }
-
 pub fn toggle_hurry() { @is_hurried = not @is_hurried }
-
-// A trial goes on by itself, and waits only for a kit that has to be fed.
-task run_trial {
-  run while @act == :rest and allows(:hunt_wild) and not @is_following
-
-  await sleep(300ms)
-  make(:hunt_wild)
-}
 
 action perform(script: List<Act>) {
   restart if running
@@ -82,22 +71,12 @@ fn begin(next: Act) {
   if next == :listen { @listens_shown += 1 }
   if next == :react and @latest_hunt is some(done) { @finished_hunts.push(done) }
   if next.shows_result { @before_move = none }
-  play_sound_for(next)
+  sound.accompany(next, @shown, @latest_hunt, @listen)
 }
 
-fn play_sound_for(next: Act) {
-  match next {
-    :listen => sound.rustle(@listen?.sound else return)
-    :react if @shown.stage() == :released => sound.chime([392.0, 523.3, 659.3, 784.0, 1046.5])
-    :react if @latest_hunt?.outcome() == some(:caught) => sound.chime([523.3, 659.3, 784.0])
-    :react => sound.chime([293.7, 246.9])
-    :eat => sound.chime([392.0, 392.0])
-    else => {}
-  }
-}
-
+// Another tab has saved, so whatever this one is showing is out of date.
 pub fn follow_other_tab() {
-  @is_following = true
+  trial.give_up_the_lead()
   drop_the_show()
 }
 

@@ -1,6 +1,9 @@
 // The page's sounds. With headphones, a rustle comes from the side that the kit hears it on.
 import browser
+import ./acts { Act }
 import ./rules/ears { Sound }
+import ./rules/game { Game }
+import ./rules/hunt { Hunt, Listen }
 
 pub var is_on = false
 
@@ -13,11 +16,23 @@ pub fn toggle() {
   chime([784.0])
 }
 
+// Plays the sound that goes with the start of this act, if it has one.
+pub fn accompany(act: Act, shown: Game, latest: Hunt?, listen: Listen?) {
+  match act {
+    :listen => rustle(listen?.sound else return)
+    :react if shown.stage() == :released => chime([392.0, 523.3, 659.3, 784.0, 1046.5])
+    :react if latest?.outcome() == some(:caught) => chime([523.3, 659.3, 784.0])
+    :react => chime([293.7, 246.9])
+    :eat => chime([392.0, 392.0])
+    else => {}
+  }
+}
+
 fn speakers() -> AudioContext? {
   if @is_on { @audio } else { none }
 }
 
-pub fn rustle(heard: Sound) {
+fn rustle(heard: Sound) {
   context = speakers() else return
   side = StereoPannerNode(context, pan: (F64(heard.lag) / 1600.0).clamp(-1.0, 1.0))
   side.connect(context.destination)
@@ -28,7 +43,7 @@ pub fn rustle(heard: Sound) {
 }
 
 // Plays these notes, in hertz, one after another.
-pub fn chime(notes: [F64]) {
+fn chime(notes: [F64]) {
   context = speakers() else return
   for index, note in notes {
     pluck(context, context.destination, note, F64(index) * 0.11, 0.9)
