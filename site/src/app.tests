@@ -1,12 +1,11 @@
-import json
 import random
 import test_tabs { BrowserTab, becomes_true, css, wait }
 import ./rules/game { Game }
 import ./rules/ground { Beetle, Depth, lookout }
 import ./rules/hunt { no_noise }
 import ./helpers {
-  aim_at, fast_forward, give_lesson, has_no_save, is_gold, news, notebook, open_game, pixel_of,
-  press_sand, sand_color, tally,
+  aim_at, fast_forward, figures, give_lesson, has_no_save, has_saved, is_gold, news, notebook,
+  open_game, pixel_of, press_sand, sand_color, tally,
 }
 
 with test_tabs
@@ -57,8 +56,7 @@ test "the hole is left where the kit dug, and not where the beetle was" {
 test "aiming tells what a find there would teach" {
   tab = open_game()
   aim_at(tab, -30.0, 310.0)
-  tag = tab.texts(css(".lesson-tag *"))
-  expect tag == [
+  expect figures(tab) == [
     "30° west, 3.0 m",
     "A find corrects aim 80%, depth 8%",
     "Chance of a find: 0%",
@@ -122,7 +120,7 @@ test "the keyboard can bury any beetle" {
   tab.press("enter")
   var played = Game(2)
   _ = played.play(:bury(beetle))
-  expect tab.stored(:unsent, "fennec") == some(json.encode(played))
+  expect has_saved(tab, played)
 }
 
 test "the keyboard can put the aim away" {
@@ -155,8 +153,6 @@ test "the page fits a phone, where a press lands in the same place" {
   expect news(tab) == "Caught! Itri's map is corrected straight ahead."
   expect not tab.overflows_horizontally(css("html"))
 }
-
-fn figures(tab: BrowserTab) -> List<Text> { tab.texts(css(".lesson-tag *")) }
 
 test "the arrow keys stop at the pit's corners" {
   set_time_limit(120s)

@@ -1,7 +1,6 @@
-import json
-import test_tabs { BrowserTab, css, wait }
+import test_tabs { BrowserTab, css }
 import url
-import ./helpers { news, open_game }
+import ./helpers { has_no_save, has_saved, news, notebook, open_game, put_save }
 import ./rules/game { Game }
 import ./rules/keepers { Keeper }
 import ./sharing { Copier }
@@ -29,11 +28,11 @@ test "a link copied on any night, or after a release, gives a friend the kit as 
   tab = open_game(saved: saved)
   link = copy_link(tab)
   expect link == "/?kit=3" and tab.is_visible("Kit 3")
-  expect tab.stored(:unsent, "fennec") == some(json.encode(saved))
+  expect has_saved(tab, saved)
 
   friend = open_game(address: link, browser: "friend")
   expect news(friend).starts_with("Tiziri is an orphan") and friend.is_visible("Night 1 · Practice")
-  expect friend.texts(css(".notebook output")) == ["17.7° off", "0%"]
+  expect notebook(friend) == ["17.7° off", "0%"]
 }
 
 test "a link has nothing else of the address after its path, and copying it saves nothing" {
@@ -46,7 +45,7 @@ test "a link has nothing else of the address after its path, and copying it save
 
   tab = open_game(address: address)
   expect copy_link(tab) == link and tab.is_visible("Kit {number}")
-  expect tab.stored_keys(:unsent).is_empty() and tab.stored_keys(:local).is_empty()
+  expect has_no_save(tab)
 }
 
 test "a kit whose number no link can hold has no Copy link" {
@@ -66,7 +65,7 @@ test "the Diary says that a link was copied only until it's closed, or shows ano
   expect not tab.is_visible("Link copied.")
 
   tab.click("Copy link")
-  tab.store(:unsent, "fennec", json.encode(Game(3)))
+  put_save(tab, Game(3))
   expect tab.is_visible("Kit 3") and not tab.is_visible("Link copied.")
 }
 

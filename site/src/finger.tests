@@ -1,7 +1,7 @@
-import json
 import test_tabs { BrowserTab, becomes_true, css, wait }
 import ./helpers {
-  aim_at, fast_forward, news, open_game, press_sand, shows_lesson, tally, tap_sand,
+  aim_at, fast_forward, has_no_save, has_saved, news, open_game, press_sand, put_save, shows_lesson,
+  tally, tap_sand,
 }
 import ./rules/game { Game, Move }
 import ./rules/ground { Beetle, Depth }
@@ -21,10 +21,10 @@ fn has_no_aim(tab: BrowserTab) -> Bool {
   tab.count(css(".lesson-tag")) == 0 and not tab.is_visible("Bury here")
 }
 
-fn save_after(moves: [Move]) -> Text? {
+fn itri_after(moves: [Move]) -> Game {
   var played = Game(2)
   for move in moves { _ = played.play(move) }
-  json.encode(played)
+  played
 }
 
 fn burying(bearing: Int, distance: Int, depth: Depth = :shallow) -> Move {
@@ -37,7 +37,7 @@ test "a tap only aims, and a double tap on Bury here buries one beetle" {
   tap_sand(tab, 0.0, 150.0)
   wait(2s)
   expect shows_lesson(tab, 77, "5% ready, 16.1° off") and tally(tab) == [0, 0, 0, 6]
-  expect tab.stored(:unsent, "fennec") is none
+  expect has_no_save(tab)
 
   tap_sand(tab, 0.0, 120.0)
   button = tab.bounding_box("Bury here")
@@ -48,7 +48,7 @@ test "a tap only aims, and a double tap on Bury here buries one beetle" {
 
   fast_forward(tab, 20s)
   expect tally(tab) == [1, 0, 0, 5] and has_no_aim(tab)
-  expect tab.stored(:unsent, "fennec") == save_after([burying(0, 120)])
+  expect has_saved(tab, itri_after([burying(0, 120)]))
 }
 
 test "a change of depth keeps the place, and that very beetle is buried" {
@@ -57,7 +57,7 @@ test "a change of depth keeps the place, and that very beetle is buried" {
   tab.tap("Deep")
   expect aimed_place(tab) == "23° west, 1.9 m"
   tab.tap("Bury here")
-  expect tab.stored(:unsent, "fennec") == save_after([burying(-23, 187, depth: :deep)])
+  expect has_saved(tab, itri_after([burying(-23, 187, depth: :deep)]))
 }
 
 test "a tap outside the pit clears the aim, and an interrupted touch leaves it" {
@@ -97,9 +97,9 @@ test "any move or new kit clears a finger's aim, whichever tab makes it" {
 test "a tab that missed a move catches up in place of burying, and its aim is gone" {
   tab = open_phone()
   tap_sand(tab, 0.0, 150.0)
-  tab.store(:unsent, "fennec", save_after([:hand_feed]), is_heard: false)
+  put_save(tab, itri_after([:hand_feed]), is_heard: false)
   tab.tap("Bury here")
-  expect has_no_aim(tab) and tab.stored(:unsent, "fennec") == save_after([:hand_feed])
+  expect has_no_aim(tab) and has_saved(tab, itri_after([:hand_feed]))
 }
 
 test "a tap during a hunt leaves no aim for later, and one after the dig aims at once" {
@@ -132,7 +132,7 @@ test "the mouse buries only what's under it, and Bury here only what a finger ai
   aim_at(tab, 10.0, 120.0)
   expect aimed_place(tab) == "10° east, 1.2 m" and not tab.is_visible("Bury here")
   press_sand(tab, 10.0, 120.0)
-  expect tab.stored(:unsent, "fennec") == save_after([burying(10, 120)])
+  expect has_saved(tab, itri_after([burying(10, 120)]))
 }
 
 test "the keys go on from a finger's aim, and can put it away" {
@@ -142,5 +142,5 @@ test "the keys go on from a finger's aim, and can put it away" {
   expect has_no_aim(tab)
   tap_sand(tab, 0.0, 150.0)
   for key in ["right", "enter"] { tab.press_in(css("canvas"), key) }
-  expect tab.stored(:unsent, "fennec") == save_after([burying(5, 150)])
+  expect has_saved(tab, itri_after([burying(5, 150)]))
 }

@@ -3,11 +3,39 @@ import json
 import test_tabs { BrowserTab, TestColor, css, open_tab, wait }
 import ./rules/game { Game }
 
+// Only the next five functions know where the page keeps its save, and where earlier builds did.
+const save_key = "fennec"
+
+pub fn save_text(tab: BrowserTab) -> Text? { tab.stored(:unsent, save_key) }
+
+pub fn earlier_save_text(tab: BrowserTab) -> Text? { tab.stored(:local, save_key) }
+
+// The page takes this for another tab's write, or misses it if it isn't heard.
+pub fn put_save_text(tab: BrowserTab, text: Str?, is_heard: Bool = true) {
+  tab.store(:unsent, save_key, text, is_heard: is_heard)
+}
+
+pub fn put_earlier_save_text(tab: BrowserTab, text: Str?, is_heard: Bool = true) {
+  tab.store(:local, save_key, text, is_heard: is_heard)
+}
+
+pub fn has_no_save(tab: BrowserTab) -> Bool {
+  tab.stored_keys(:unsent).is_empty() and tab.stored_keys(:local).is_empty()
+}
+
+pub fn put_save(tab: BrowserTab, played: Game, is_heard: Bool = true) {
+  put_save_text(tab, json.encode(played), is_heard: is_heard)
+}
+
+pub fn has_saved(tab: BrowserTab, played: Game) -> Bool {
+  save_text(tab) == some(json.encode(played))
+}
+
 // Few frames make the tests quick, and the page keeps time by the clock anyway.
 pub fn open_game(saved: Game? = none, address: Str = "/", browser: Str = "tab") -> BrowserTab {
   tab = open_tab(address, browser: browser)
   if saved is some(played) {
-    tab.store(:unsent, "fennec", json.encode(played))
+    put_save(tab, played)
     tab.visit(address)
   }
 
@@ -70,8 +98,11 @@ pub fn advice(tab: BrowserTab) -> Text { tab.texts(css(".caption span")).join(""
 
 pub fn notebook(tab: BrowserTab) -> List<Text> { tab.texts(css(".notebook output")) }
 
-pub fn has_no_save(tab: BrowserTab) -> Bool {
-  tab.stored_keys(:unsent).is_empty() and tab.stored_keys(:local).is_empty()
+// The lines of a lesson's figures, if any are showing.
+pub fn figures(tab: BrowserTab) -> List<Text> { tab.texts(css(".lesson-tag *")) }
+
+pub fn diary_rows(tab: BrowserTab) -> List<Text> {
+  tab.texts(css("tbody tr")).filter(row => row != "")
 }
 
 pub fn chosen_depth(tab: BrowserTab) -> Text {

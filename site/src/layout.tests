@@ -1,5 +1,5 @@
 import test_tabs { BrowserTab, css, wait }
-import ./helpers { aim_at, fast_forward, open_game, pixel_of, tap_sand }
+import ./helpers { aim_at, fast_forward, figures, open_game, pixel_of, put_save_text, tap_sand }
 import ./rules/keepers { Keeper }
 
 with test_tabs
@@ -76,7 +76,7 @@ test "above 600 pixels a lesson's figures cover neither the pit, the kit nor any
   set_time_limit(120s)
   (width, height) = each((1280, 800), (820, 1180), (601, 740), (961, 740), (1280, 600))
   tab = open_game()
-  tab.store(:unsent, "fennec", "nonsense")
+  put_save_text(tab, "nonsense")
   tab.resize(width, height)
   picture = tab.bounding_box(css("canvas"))
   expect picture.y >= 0.0 and picture.y + picture.height <= F64(height)
@@ -86,7 +86,7 @@ test "above 600 pixels a lesson's figures cover neither the pit, the kit nor any
   for (bearing, cm) in [(0.0, 150.0), (-70.0, 80.0), (70.0, 80.0), (-70.0, 300.0), (70.0, 300.0)] {
     aim_at(tab, bearing, cm)
     tag = tab.bounding_box(css(".lesson-tag"))
-    expect tab.texts(css(".lesson-tag *")).size == 4 and tab.bounding_box(css("canvas")) == picture
+    expect figures(tab).size == 4 and tab.bounding_box(css("canvas")) == picture
     expect picture.y <= tag.y
     expect tag.y + tag.height <= picture.y + picture.height * highest_ear / 620.0
     expect not words.any(part => part.overlaps(tag))
@@ -119,7 +119,7 @@ test "the whole notebook fits a laptop's window" {
 test "the message about a refused save is in the frame, and clear of the scoreboard" {
   set_time_limit(120s)
   tab = open_game()
-  tab.store(:unsent, "fennec", "nonsense")
+  put_save_text(tab, "nonsense")
   for width in widths {
     tab.resize(width, 740)
     message = tab.bounding_box(css(".refused-save"))

@@ -1,6 +1,8 @@
-import json
-import test_tabs { css, wait }
-import ./helpers { chosen_depth, fast_forward, is_gold, news, open_game, tally }
+import test_tabs { wait }
+import ./helpers {
+  chosen_depth, diary_rows, fast_forward, has_saved, is_gold, news, open_game, put_save,
+  put_save_text, tally,
+}
 import ./rules/game { Game }
 import ./rules/keepers { Keeper }
 
@@ -31,13 +33,13 @@ fn in_practice(kit_number: Int, night: Int, keeper: Keeper = :doting) -> Game {
 }
 
 // What another tab may save while this one shows Itri's second night, and whether it's another kit.
-fn later_saves() -> List<(Text, Bool)> {
+fn later_saves() -> List<(Game, Bool)> {
   [
-    (json.encode(in_practice(2, 4)), false),
-    (json.encode(in_practice(3, 1)), true),
-    (json.encode(in_practice(10, 2)), true),
-    (json.encode(in_practice(2, 1)), true),
-    (json.encode(in_practice(2, 2, keeper: :timid)), true),
+    (in_practice(2, 4), false),
+    (in_practice(3, 1), true),
+    (in_practice(10, 2), true),
+    (in_practice(2, 1), true),
+    (in_practice(2, 2, keeper: :timid), true),
   ]
 }
 
@@ -47,7 +49,7 @@ test "however a tab comes to a later game, Shallow is chosen exactly if it's ano
   is_heard = each(true, false)
   tab = open_game(saved: in_practice(2, 2))
   tab.click("Middling")
-  tab.store(:unsent, "fennec", later, is_heard: is_heard)
+  put_save(tab, later, is_heard: is_heard)
   if not is_heard { tab.click("Hand-feed") }
   expect chosen_depth(tab) == if is_another_kit { "Shallow" } else { "Middling" }
 }
@@ -59,10 +61,10 @@ test "a yes counts only for the kit, and the night, that it was asked about" {
   tab = open_game(saved: in_practice(2, 2))
   labels: List<Text> = if is_starting_over { ["Diary", "Start over"] } else { ["Sleep until dusk"] }
   for label in labels { tab.click(label) }
-  tab.store(:unsent, "fennec", later)
+  put_save(tab, later)
   tab.click(if is_starting_over { "Take a new kit" } else { "End the night" })
-  expected = if is_starting_over and not is_another_kit { json.encode(Game(3)) } else { later }
-  expect tab.stored(:unsent, "fennec") == some(expected)
+  expected = if is_starting_over and not is_another_kit { Game(3) } else { later }
+  expect has_saved(tab, expected)
 }
 
 fn released_itri() -> Game { Keeper.careful.game_at_dusk(2, 9) }
@@ -73,7 +75,7 @@ test "rescuing another kit asks first, and the diary is kept until the answer is
   tab = open_game(saved: released)
   tab.double_click("Rescue another kit")
   expect tab.is_visible("Rescue another kit?") and tab.is_visible("Itri's diary won't be kept.")
-  expect tab.stored(:unsent, "fennec") == some(json.encode(released))
+  expect has_saved(tab, released)
 
   tab.press("escape")
   for label in ["Rescue another kit", "Cancel"] { tab.click(label) }
@@ -81,7 +83,7 @@ test "rescuing another kit asks first, and the diary is kept until the answer is
   expect tab.is_visible("Itri goes home")
   tab.click("Diary")
   wait(400ms)
-  expect tab.texts(css("tbody tr")).count(row => row != "") == released.night_number()
+  expect diary_rows(tab).size == released.night_number()
 
   for label in ["Back to the sand", "Rescue another kit", "Take a new kit"] { tab.click(label) }
   expect news(tab).starts_with("Tiziri is an orphan") and tab.is_visible("Night 1 · Practice")
@@ -120,7 +122,7 @@ test "a yes about one Itri can't give away the next, who came with a refused sav
   set_time_limit(120s)
   tab = open_game(saved: released_itri())
   tab.click("Rescue another kit")
-  tab.store(:unsent, "fennec", "nonsense")
+  put_save_text(tab, "nonsense")
   other = open_game()
   other.click("Hand-feed")
   wait(400ms)

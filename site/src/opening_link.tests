@@ -1,16 +1,15 @@
 import json
 import test_tabs { BrowserTab, role, wait }
-import ./helpers { chosen_depth, give_lesson, has_no_save, news, notebook, open_game, tally }
+import ./helpers {
+  chosen_depth, give_lesson, has_no_save, has_saved, news, notebook, open_game,
+  put_earlier_save_text, put_save, put_save_text, save_text, tally,
+}
 import ./rules/game { Game }
 import ./rules/keepers { Keeper }
 
 with test_tabs
 
 fn is_asking(tab: BrowserTab) -> Bool { tab.is_visible("Take a new kit") }
-
-fn has_saved(tab: BrowserTab, played: Game) -> Bool {
-  tab.stored(:unsent, "fennec") == some(json.encode(played))
-}
 
 fn expect_rescued(tab: BrowserTab, name: Str, error: Str) {
   expect news(tab) == "{name} is an orphan, and digs in all the wrong places."
@@ -43,7 +42,7 @@ test "a linked kit is the very kit that Start over comes to" {
   }
 
   expect not has_no_save(linked)
-  expect linked.stored(:unsent, "fennec") == plain.stored(:unsent, "fennec")
+  expect save_text(linked) == save_text(plain)
 }
 
 test "the first kit in the address is read, and the rest is ignored" {
@@ -87,11 +86,11 @@ test "the kit after a linked one has the next number" {
 
 test "a link gives its kit in place of a refused save, which is reported and left alone" {
   tab = open_game()
-  tab.store(:unsent, "fennec", "nonsense")
+  put_save_text(tab, "nonsense")
   tab.visit("/?kit=7")
   expect_rescued(tab, "Sahel", "16.6")
   expect tab.is_visible("Your saved game couldn't be read, so this is a new one.")
-  expect tab.stored(:unsent, "fennec") == some("nonsense")
+  expect save_text(tab) == some("nonsense")
 }
 
 test "a link asks before it replaces a saved game, even one of the same number" {
@@ -123,10 +122,10 @@ test "a no keeps the saved kit, and a reload asks again only until there's an an
 
 test "a link asks about an earlier build's save too" {
   tab = open_game()
-  tab.store(:local, "fennec", json.encode(Game(3)))
+  put_earlier_save_text(tab, json.encode(Game(3)))
   tab.visit("/?kit=7")
   tab.click("Cancel")
-  expect news(tab).starts_with("Tiziri") and tab.stored_keys(:unsent).is_empty()
+  expect news(tab).starts_with("Tiziri") and save_text(tab) is none
 }
 
 test "there's no question if the value is ignored, or the save is already the link's kit" {
@@ -159,7 +158,7 @@ test "a linked kit that isn't saved yet can't wipe out what another tab has save
   is_heard = each(true, false)
   theirs = Keeper.careful.game_at_dusk(3, 4)
   tab = open_game(address: "/?kit=7")
-  tab.store(:unsent, "fennec", json.encode(theirs), is_heard: is_heard)
+  put_save(tab, theirs, is_heard: is_heard)
   if not is_heard { tab.click("Hand-feed") }
   expect has_saved(tab, theirs) and news(tab).starts_with("Tiziri")
 }
@@ -167,7 +166,7 @@ test "a linked kit that isn't saved yet can't wipe out what another tab has save
 test "a yes to a link does nothing once another tab has taken a new kit" {
   set_time_limit(120s)
   tab = open_game(saved: Keeper.careful.game_at_dusk(2, 3), address: "/?kit=7")
-  tab.store(:unsent, "fennec", json.encode(Game(3)), is_heard: each(true, false))
+  put_save(tab, Game(3), is_heard: each(true, false))
   tab.click("Take a new kit")
   expect has_saved(tab, Game(3)) and news(tab).starts_with("Tiziri")
 }

@@ -1,6 +1,8 @@
 import json
 import test_tabs { BrowserTab, role, wait }
-import ./helpers { news, open_game, tally }
+import ./helpers {
+  earlier_save_text, news, open_game, put_earlier_save_text, put_save_text, save_text, tally,
+}
 import ./rules/game { Game }
 
 with test_tabs
@@ -9,8 +11,8 @@ const message = "Your saved game couldn't be read, so this is a new one."
 
 // `earlier` is what an earlier build left.
 fn reload_with(tab: BrowserTab, newer: Text?, earlier: Text?) {
-  tab.store(:unsent, "fennec", newer, is_heard: false)
-  tab.store(:local, "fennec", earlier, is_heard: false)
+  put_save_text(tab, newer, is_heard: false)
+  put_earlier_save_text(tab, earlier, is_heard: false)
   tab.reload()
 }
 
@@ -31,7 +33,7 @@ test "a refused save gives a new game that says so, and is left alone until a mo
   for _ in 0..2 {
     expect news(tab).starts_with("Itri is an orphan") and alerts(tab) == [message]
     for label in ["Deep", "Diary", "Start over", "Cancel"] { tab.click(label) }
-    expect alerts(tab) == [message] and tab.stored(:unsent, "fennec") == some(refused)
+    expect alerts(tab) == [message] and save_text(tab) == some(refused)
     tab.reload()
   }
 
@@ -71,7 +73,7 @@ test "the newest save that's there decides, and the message shows exactly if tha
   for (newer, earlier, name, has_message) in cases {
     reload_with(tab, newer, earlier)
     expect_new_kit(tab, name, has_message)
-    expect tab.stored(:unsent, "fennec") == newer and tab.stored(:local, "fennec") == earlier
+    expect save_text(tab) == newer and earlier_save_text(tab) == earlier
   }
 }
 
@@ -124,10 +126,10 @@ test "a bad save that turns up under an open tab isn't written over before the m
   for earlier in [none, some(tiziri())] {
     for is_heard in [true, false] {
       reload_with(tab, none, earlier)
-      tab.store(:unsent, "fennec", "nonsense", is_heard: is_heard)
+      put_save_text(tab, "nonsense", is_heard: is_heard)
       if not is_heard { tab.click("Hand-feed") }
       expect_new_kit(tab, "Itri", true)
-      expect tab.stored(:unsent, "fennec") == some("nonsense")
+      expect save_text(tab) == some("nonsense")
     }
   }
 }
@@ -137,8 +139,14 @@ test "a tab that read a save before it went bad keeps that kit, and saves it at 
   tab = open_game()
   for is_newer in [true, false] {
     for is_heard in [true, false] {
-      if is_newer { reload_with(tab, tiziri(), none) } else { reload_with(tab, none, tiziri()) }
-      tab.store(if is_newer { :unsent } else { :local }, "fennec", "nonsense", is_heard: is_heard)
+      if is_newer {
+        reload_with(tab, tiziri(), none)
+        put_save_text(tab, "nonsense", is_heard: is_heard)
+      } else {
+        reload_with(tab, none, tiziri())
+        put_earlier_save_text(tab, "nonsense", is_heard: is_heard)
+      }
+
       expect_new_kit(tab, "Tiziri", false)
       tab.click("Hand-feed")
       tab.reload()
@@ -149,7 +157,7 @@ test "a tab that read a save before it went bad keeps that kit, and saves it at 
 
 test "an earlier build's save isn't hidden by a tab that hasn't heard of it" {
   tab = open_game()
-  tab.store(:local, "fennec", tiziri(), is_heard: false)
+  put_earlier_save_text(tab, tiziri(), is_heard: false)
   tab.click("Hand-feed")
   expect_new_kit(tab, "Tiziri", false)
 }

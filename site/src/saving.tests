@@ -1,6 +1,9 @@
 import json
 import test_tabs { css, wait }
-import ./helpers { give_lesson, is_gold, news, open_game, press_sand, tally }
+import ./helpers {
+  give_lesson, has_saved, is_gold, news, open_game, press_sand, put_earlier_save_text, put_save,
+  put_save_text, tally,
+}
 import ./rules/game { Game }
 import ./rules/keepers { Keeper }
 
@@ -21,12 +24,12 @@ test "a move is saved where a crash can't take it" {
   tab.click("Hand-feed")
   var fed = Game(2)
   _ = fed.play(:hand_feed)
-  expect tab.stored(:unsent, "fennec") == some(json.encode(fed))
+  expect has_saved(tab, fed)
 }
 
 test "a game that an earlier build saved is carried on" {
   tab = open_game()
-  tab.store(:local, "fennec", json.encode(Game(3)))
+  put_earlier_save_text(tab, json.encode(Game(3)))
   tab.reload()
   tab.click("Hand-feed")
   tab.reload()
@@ -70,8 +73,7 @@ test "a question left open can't give away a new kit that another tab has taken"
 test "a tab that hasn't heard of a new kit can't wipe out its lessons" {
   set_time_limit(120s)
   tab = open_game(saved: Keeper.careful.game_at_dusk(2, 9))
-  newer = json.encode(Keeper.careful.game_at_dusk(3, 4))
-  tab.store(:unsent, "fennec", newer, is_heard: false)
+  put_save(tab, Keeper.careful.game_at_dusk(3, 4), is_heard: false)
   for label in ["Rescue another kit", "Take a new kit"] { tab.click(label) }
   expect tab.texts(css(".night")) == ["Night 4 · Dusk"]
 }
@@ -93,9 +95,9 @@ test "whatever is pressed in a tab that has fallen behind, it only catches up" {
 
   (seen, newer, targets) = cases[each(0..cases.size)]
   tab = open_game(saved: seen)
-  tab.store(:unsent, "fennec", json.encode(newer), is_heard: false)
+  put_save(tab, newer, is_heard: false)
   for target in targets { tab.press_in(target, "enter") }
-  expect tab.stored(:unsent, "fennec") == some(json.encode(newer))
+  expect has_saved(tab, newer)
   expect news(tab).starts_with("Tiziri")
 }
 
@@ -105,7 +107,7 @@ test "a save that's damaged or breaks the rules gives a new kit" {
   seven_meals = `"turns":[` + List.filled(7, `"hand_fed"`).join(",") + "]"
   overfed = json.encode(Game(3)).replace(`"turns":[]`, seven_meals)
   for (saved, name) in [(json.encode(Game(3)), "Tiziri"), (overfed, "Itri"), ("nonsense", "Itri")] {
-    tab.store(:unsent, "fennec", saved)
+    put_save_text(tab, saved)
     tab.reload()
     expect news(tab).starts_with("{name} is an orphan")
   }
@@ -120,7 +122,7 @@ test "a save whose map has impossible numbers gives a new kit, and not a broken 
     (`"crispness":`, `"crispness":-`),
     (`"lag":-`, `"lag":-900000000000000`),
   ] {
-    tab.store(:unsent, "fennec", json.encode(Game(3)).replace(sound, damaged))
+    put_save_text(tab, json.encode(Game(3)).replace(sound, damaged))
     tab.reload()
     expect news(tab).starts_with("Itri is an orphan")
   }
@@ -157,7 +159,7 @@ const itri_at_dusk_5: [u8] = embed "../../test/lib/itri_at_dusk_5.json"
 
 test "a game from before lessons kept the aim opens on the same night, ears, belly and diary" {
   tab = open_game()
-  tab.store(:unsent, "fennec", itri_at_dusk_5.utf8_lossy())
+  put_save_text(tab, itri_at_dusk_5.utf8_lossy())
   tab.reload()
   expect tab.is_visible("Night 5 · Dusk") and tab.texts(css(".belly")) == ["Peckish"]
   expect tab.attribute(css(".hearing svg"), "aria-label")

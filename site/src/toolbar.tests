@@ -1,5 +1,5 @@
 import test_tabs { css, wait }
-import ./helpers { fast_forward, news, open_game, press_sand, tally }
+import ./helpers { diary_rows, fast_forward, news, open_game, press_sand, tally }
 import ./rules/game { Game, Move }
 import ./rules/ground { Beetle }
 import ./rules/keepers { Keeper }
@@ -17,8 +17,7 @@ test "the diary keeps catches, misses and hand-fed meals apart" {
   tab = open_game(saved: played)
   tab.click("Diary")
   wait(400ms)
-  expect tab.texts(css("tbody tr")).filter(row => row != "")
-    == ["1 Practice 60 and 60 mm 3 2 1", "2 Practice 69 and 65 mm 0 1 0"]
+  expect diary_rows(tab) == ["1 Practice 60 and 60 mm 3 2 1", "2 Practice 69 and 65 mm 0 1 0"]
   expect tab.bounding_box(css("table")).width < tab.bounding_box(css("dialog")).width
 }
 
@@ -27,7 +26,7 @@ test "two presses on the diary's Night put the last night first" {
   tab.click("Diary")
   wait(400ms)
   for _ in 0..2 { tab.click("Night") }
-  rows = tab.texts(css("tbody tr")).filter(row => row != "")
+  rows = diary_rows(tab)
   expect rows.map(row => row.first_bytes(2)).join("") == "7 6 5 4 3 2 1 "
   expect rows[0] == "7 Trial 110 and 93 mm 10 0 0"
 }

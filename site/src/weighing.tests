@@ -1,7 +1,8 @@
 import json
 import test_tabs { BrowserTab, css, wait }
 import ./helpers {
-  aim_at, chance_of_find, fast_forward, give_lesson, news, open_game, percent_after, shows_lesson,
+  aim_at, chance_of_find, fast_forward, give_lesson, has_no_save, has_saved, news, notebook,
+  open_game, percent_after, put_save, put_save_text, shows_lesson,
 }
 import ./rules/forecast
 import ./rules/game { Game, anzar_on_night_4 }
@@ -19,9 +20,9 @@ test "aiming gives the chance of a find and what it would gain, and saves nothin
   aim_at(tab, 0.0, 300.0)
   expect shows_lesson(tab, 0, "20% ready, 14.1° off")
 
-  expect tab.texts(css(".notebook output")) == ["17.3° off", "0%"]
+  expect notebook(tab) == ["17.3° off", "0%"]
   expect tab.is_visible("After a sleep: 0%")
-  expect tab.stored_keys(:unsent).is_empty() and tab.stored_keys(:local).is_empty()
+  expect has_no_save(tab)
 }
 
 test "a lesson's figures follow the depth" {
@@ -115,12 +116,12 @@ test "the trial is recommended for a kit that would probably pass, whatever its 
   expect news(tab).starts_with("Tiziri") and tab.texts(css(".readiness output")) == ["68%"]
   expect tab.is_visible("After a sleep: 48–64%") and (chance_of_going_home(tab) - 65).abs() <= 10
   expect tab.texts(css("button.primary")) == ["Hold the trial"]
-  expect tab.stored(:unsent, "fennec") == some(json.encode(dusk))
+  expect has_saved(tab, dusk)
 
   figures = tab.texts(css(".forecast"))
   tab.reload()
   expect tab.texts(css(".forecast")) == figures
-  tab.store(:unsent, "fennec", json.encode(dusk).replace(`"kit_number":3`, `"kit_number":4`))
+  put_save_text(tab, json.encode(dusk).replace(`"kit_number":3`, `"kit_number":4`))
   tab.reload()
   expect news(tab).starts_with("Anzar") and tab.texts(css(".forecast")) == figures
 }
@@ -128,7 +129,7 @@ test "the trial is recommended for a kit that would probably pass, whatever its 
 test "the trial's chance follows another tab from one dusk to the next" {
   tab = open_game(saved: Keeper.careful.game_at_dusk(3, 4))
   expect tab.texts(css("button.primary")) == ["Practice tonight"]
-  tab.store(:unsent, "fennec", json.encode(Keeper.careful.game_at_dusk(3, 5)))
+  put_save(tab, Keeper.careful.game_at_dusk(3, 5))
   expect (chance_of_going_home(tab) - 65).abs() <= 10
   expect tab.texts(css("button.primary")) == ["Hold the trial"]
 }
