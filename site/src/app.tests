@@ -7,6 +7,7 @@ import ./helpers {
   aim_at, fast_forward, figures, give_lesson, has_no_save, has_saved, is_gold, news, notebook,
   open_game, pixel_of, press_sand, sand_color, tally,
 }
+import ./rules/games { itri_after }
 
 with test_tabs
 
@@ -118,9 +119,7 @@ test "the keyboard can bury any beetle" {
   expect tab.texts(css(".lesson-tag")) == tag_by_mouse
 
   tab.press("enter")
-  var played = Game(2)
-  _ = played.play(:bury(beetle))
-  expect has_saved(tab, played)
+  expect has_saved(tab, itri_after([:bury(beetle)]))
 }
 
 test "the keyboard can put the aim away" {

@@ -24,7 +24,7 @@ fn copy_link(tab: BrowserTab) -> Text {
 
 test "a link copied on any night, or after a release, gives a friend the kit as it was rescued" {
   set_time_limit(120s)
-  saved = Keeper.careful.game_at_dusk(3, each(1, 5, 15))
+  saved = each(Game(3), Keeper.careful.game_at_dusk(3, 5), Keeper.careful.released_kit(3))
   tab = open_game(saved: saved)
   link = copy_link(tab)
   expect link == "/?kit=3" and tab.is_visible("Kit 3")

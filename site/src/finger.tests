@@ -3,8 +3,8 @@ import ./helpers {
   aim_at, fast_forward, has_no_save, has_saved, news, open_game, press_sand, put_save, shows_lesson,
   tally, tap_sand,
 }
-import ./rules/game { Game, Move }
-import ./rules/ground { Beetle, Depth }
+import ./rules/game { Game }
+import ./rules/games { burying, itri_after }
 import ./rules/keepers { Keeper }
 
 with test_tabs
@@ -19,16 +19,6 @@ fn aimed_place(tab: BrowserTab) -> Text { tab.texts(css(".lesson-tag b")).join("
 
 fn has_no_aim(tab: BrowserTab) -> Bool {
   tab.count(css(".lesson-tag")) == 0 and not tab.is_visible("Bury here")
-}
-
-fn itri_after(moves: [Move]) -> Game {
-  var played = Game(2)
-  for move in moves { _ = played.play(move) }
-  played
-}
-
-fn burying(bearing: Int, distance: Int, depth: Depth = :shallow) -> Move {
-  :bury(Beetle { bearing, distance, depth })
 }
 
 test "a tap only aims, and a double tap on Bury here buries one beetle" {

@@ -1,8 +1,7 @@
-import json
 import test_tabs { BrowserTab, css, wait }
 import ./helpers { aim_at, open_game, sand_color }
 import ./rules/forecast
-import ./rules/game { Game }
+import ./rules/game { Game, altered }
 import ./rules/ground { Beetle }
 import ./rules/inner_map { InnerMap }
 import ./rules/maps { map_with }
@@ -27,16 +26,15 @@ test "a depth with no gold has no edge" {
 }
 
 // This map is true in the east, and takes every beetle in the west for half as deep as it is.
-fn with_deep_gold_in_the_east() -> Game {
+fn itri_with_deep_gold_in_the_east() -> Game {
   (west, east) = (map_with(depth_percent: 50), map_with())
   map = InnerMap.of(direction => (if direction < 0 { west } else { east }).at(direction))
-  saved = json.encode(Game(2)).replace(json.encode(Game(2).map), json.encode(map))
-  json.decode<Game>(saved) catch _ { panic("the save can't be read") }
+  altered(Game(2), map: map)
 }
 
 test "the edge stops where the gold does" {
   set_time_limit(120s)
-  tab = open_game(saved: with_deep_gold_in_the_east())
+  tab = open_game(saved: itri_with_deep_gold_in_the_east())
   tab.click("Deep")
   wait(2s)
   expect has_solid_edge(tab, 40.0, 302, 308) and not has_solid_edge(tab, -40.0, 72, 78)

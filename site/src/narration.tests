@@ -1,9 +1,10 @@
-import json
 import test_tabs { wait }
 import ./helpers { advice, give_lesson, news, open_game }
-import ./rules/game { Move }
+import ./rules/game { Move, altered }
+import ./rules/games { burying, itri_after }
 import ./rules/ground { Beetle }
 import ./rules/hunt { Kit, no_noise }
+import ./rules/inner_map { InnerMap, Memory }
 
 const no_gold = "There's no gold at this depth yet. Try a shallower beetle."
 
@@ -32,20 +33,20 @@ test "a miss where there's no gold says so, until the kit has to be fed" with te
 }
 
 test "with no gold even for a shallow beetle, nothing shallower is suggested" with test_tabs {
-  too_unsure = json.encode(Game(2)).replace(`"doubt":140`, `"doubt":900`)
-  tab = open_game(saved: json.decode<Game>(too_unsure))
+  itri = Game(2)
+  too_unsure = InnerMap.of(direction => Memory { ..itri.map.at(direction), doubt: 900 })
+  tab = open_game(saved: altered(itri, map: too_unsure))
   expect advice(tab) == "There's no gold at this depth yet."
 }
 
 fn advice_for_deep(moves: [Move]) -> Text {
-  var played = Game(2)
-  for move in moves { _ = played.play(move) }
+  played = itri_after(moves)
   expect not Survey(played).reaches_pit(:deep)
   caption(played, Survey(played), :deep, :rest, none, none).advice
 }
 
 test "the last beetle, dusk and a trial keep their advice where there's no gold" {
-  far = Move.bury(Beetle { bearing: -60, distance: 300, depth: :deep })
+  far = burying(-60, 300, depth: :deep)
   expect advice_for_deep([far, :hand_feed, far, :hand_feed, far, :hand_feed])
     == "That was the last beetle. Let Itri sleep."
   expect advice_for_deep([:sleep]).starts_with("Old lessons are a little off now.")

@@ -4,6 +4,7 @@ import ./helpers {
   put_save_text, tally,
 }
 import ./rules/game { Game }
+import ./rules/games { after_moves, released_itri }
 import ./rules/keepers { Keeper }
 
 with test_tabs
@@ -27,9 +28,7 @@ test "the depth stays from night to night, and a new kit starts on Shallow in ev
 }
 
 fn in_practice(kit_number: Int, night: Int, keeper: Keeper = :doting) -> Game {
-  var played = keeper.game_at_dusk(kit_number, night)
-  _ = played.play(:begin(:practice))
-  played
+  after_moves(keeper.game_at_dusk(kit_number, night), [:begin(:practice)])
 }
 
 // What another tab may save while this one shows Itri's second night, and whether it's another kit.
@@ -66,8 +65,6 @@ test "a yes counts only for the kit, and the night, that it was asked about" {
   expected = if is_starting_over and not is_another_kit { Game(3) } else { later }
   expect has_saved(tab, expected)
 }
-
-fn released_itri() -> Game { Keeper.careful.game_at_dusk(2, 9) }
 
 test "rescuing another kit asks first, and the diary is kept until the answer is yes" {
   set_time_limit(120s)

@@ -3,6 +3,7 @@ import ./helpers {
   advice, fast_forward, give_lesson, is_gold, news, open_game, press_sand, sand_color, tally,
 }
 import ./rules/game { Game }
+import ./rules/games { burying, itri_after }
 import ./rules/ground { Beetle, lookout }
 import ./rules/keepers { Keeper }
 
@@ -93,12 +94,7 @@ test "the day smooths over the night's holes" {
 }
 
 test "even one unused beetle is asked about" {
-  var played = Game(2)
-  for _ in 0..5 {
-    _ = played.play(:bury(Beetle { bearing: 10, distance: 80, depth: :shallow }))
-  }
-
-  tab = open_game(saved: played)
+  tab = open_game(saved: itri_after(List.filled(5, burying(10, 80))))
   tab.click("Sleep until dusk")
   expect tab.is_visible("You still have 1 beetle, which won't keep until tomorrow.")
 }

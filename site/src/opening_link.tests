@@ -5,6 +5,7 @@ import ./helpers {
   put_earlier_save_text, put_save, put_save_text, save_text, tally,
 }
 import ./rules/game { Game }
+import ./rules/games { released_itri }
 import ./rules/keepers { Keeper }
 
 with test_tabs
@@ -95,7 +96,7 @@ test "a link gives its kit in place of a refused save, which is reported and lef
 
 test "a link asks before it replaces a saved game, even one of the same number" {
   set_time_limit(120s)
-  saved = each(Game(3), Keeper.careful.game_at_dusk(7, 3), Keeper.careful.game_at_dusk(2, 9))
+  saved = each(Game(3), Keeper.careful.game_at_dusk(7, 3), released_itri())
   tab = open_game(saved: saved, address: "/?kit=7")
   expect tab.is_visible("Start over with kit 7?") and has_saved(tab, saved)
   tab.click("Take a new kit")

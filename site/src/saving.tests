@@ -5,6 +5,7 @@ import ./helpers {
   put_save_text, tally,
 }
 import ./rules/game { Game }
+import ./rules/games { after_moves, itri_after, released_itri }
 import ./rules/keepers { Keeper }
 
 with test_tabs
@@ -22,9 +23,7 @@ test "lessons outlast a reload, and a reload can't take back a miss" {
 test "a move is saved where a crash can't take it" {
   tab = open_game()
   tab.click("Hand-feed")
-  var fed = Game(2)
-  _ = fed.play(:hand_feed)
-  expect has_saved(tab, fed)
+  expect has_saved(tab, itri_after([:hand_feed]))
 }
 
 test "a game that an earlier build saved is carried on" {
@@ -72,7 +71,7 @@ test "a question left open can't give away a new kit that another tab has taken"
 
 test "a tab that hasn't heard of a new kit can't wipe out its lessons" {
   set_time_limit(120s)
-  tab = open_game(saved: Keeper.careful.game_at_dusk(2, 9))
+  tab = open_game(saved: released_itri())
   put_save(tab, Keeper.careful.game_at_dusk(3, 4), is_heard: false)
   for label in ["Rescue another kit", "Take a new kit"] { tab.click(label) }
   expect tab.texts(css(".night")) == ["Night 4 · Dusk"]
@@ -82,8 +81,7 @@ test "whatever is pressed in a tab that has fallen behind, it only catches up" {
   set_time_limit(120s)
   (first, dusk) = (Game(2), Keeper.careful.game_at_dusk(2, 2))
   later_dusk = Keeper.careful.game_at_dusk(3, 4)
-  var later = copy later_dusk
-  _ = later.play(:begin(:practice))
+  later = after_moves(later_dusk, [:begin(:practice)])
   cases: List<(Game, Game, List<Text>)> = [
     (first, later, ["Hand-feed"]),
     (first, later, [css("canvas"), css("canvas")]),

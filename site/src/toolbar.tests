@@ -1,20 +1,13 @@
 import test_tabs { css, wait }
 import ./helpers { diary_rows, fast_forward, news, open_game, press_sand, tally }
-import ./rules/game { Game, Move }
-import ./rules/ground { Beetle }
-import ./rules/keepers { Keeper }
+import ./rules/games { burying, itri_after, released_itri }
 
 with test_tabs
 
 test "the diary keeps catches, misses and hand-fed meals apart" {
-  near = Move.bury(Beetle { bearing: 10, distance: 80, depth: :shallow })
-  far = Move.bury(Beetle { bearing: -60, distance: 300, depth: :shallow })
-  var played = Game(2)
-  for move in [far, far, :hand_feed, near, near, near, :sleep, :begin(:practice), far, :sleep] {
-    _ = played.play(move)
-  }
-
-  tab = open_game(saved: played)
+  (near, far) = (burying(10, 80), burying(-60, 300))
+  moves = [far, far, :hand_feed, near, near, near, :sleep, :begin(:practice), far, :sleep]
+  tab = open_game(saved: itri_after(moves))
   tab.click("Diary")
   wait(400ms)
   expect diary_rows(tab) == ["1 Practice 60 and 60 mm 3 2 1", "2 Practice 69 and 65 mm 0 1 0"]
@@ -22,7 +15,7 @@ test "the diary keeps catches, misses and hand-fed meals apart" {
 }
 
 test "two presses on the diary's Night put the last night first" {
-  tab = open_game(saved: Keeper.careful.game_at_dusk(2, 9))
+  tab = open_game(saved: released_itri())
   tab.click("Diary")
   wait(400ms)
   for _ in 0..2 { tab.click("Night") }

@@ -1,8 +1,8 @@
-import json
 import test_tabs { BrowserTab, becomes_true, css, wait }
 import ./helpers { advice, fast_forward, news, notebook, open_game, tally }
-import ./rules/game { Game }
+import ./rules/game { Game, altered }
 import ./rules/keepers { Keeper }
+import ./rules/night { Night, Turn }
 
 with test_tabs
 
@@ -34,12 +34,9 @@ test "an untaught kit's trial waits for it to be fed" {
 
 test "seven catches and a hand-fed meal don't make eight" {
   set_time_limit(120s)
-  turns = List.filled(7, `{"hunted":"caught"}`) + List.filled(2, `{"hunted":"dug_wide"}`)
-  saved = json.encode(Game(2))
-    .replace(`"practice"`, `"trial"`)
-    .replace(`"belly":2`, `"belly":0`)
-    .replace(`"turns":[]`, `"turns":[` + turns.join(",") + "]")
-  tab = open_game(saved: json.decode<Game>(saved))
+  turns = List.filled(7, Turn.hunted(:caught)) + List.filled(2, Turn.hunted(:dug_wide))
+  tonight = Night { ..Game(2).tonight, plan: :trial, turns }
+  tab = open_game(saved: altered(Game(2), belly: 0, tonight: tonight))
   tab.click("Hand-feed")
   fast_forward(tab, 4s)
   expect news(tab) == "Itri caught 7 of 10 unaided, and stays with you for now."

@@ -1,13 +1,14 @@
-import json
 import test_tabs { BrowserTab, css, wait }
 import ./helpers {
   aim_at, chance_of_find, fast_forward, give_lesson, has_no_save, has_saved, news, notebook,
-  open_game, percent_after, put_save, put_save_text, shows_lesson,
+  open_game, percent_after, put_save, shows_lesson,
 }
+import ./rules/ears { Ears }
 import ./rules/forecast
-import ./rules/game { Game, anzar_on_night_4 }
-import ./rules/ground { Beetle }
+import ./rules/game { altered }
+import ./rules/games { anzar_on_night_4, burying, itri_after, released_itri }
 import ./rules/keepers { Keeper }
+import ./rules/night { Night }
 
 with test_tabs
 
@@ -78,21 +79,20 @@ test "the notebook gives the range of tomorrow's readiness, and a sleep lands in
 test "tomorrow's range follows a find" {
   tab = open_game()
   give_lesson(tab, 10.0, 160.0)
-  var played = Game(2)
-  _ = played.play(:bury(Beetle { bearing: 10, distance: 160, depth: :shallow }))
+  played = itri_after([burying(10, 160)])
   outlook = forecast.after_sleep(played.tonight.ears, played.map, played.leans_west)
   expect tab.is_visible("After a sleep: {outlook.least}–{outlook.most}%")
 }
 
 test "fully grown ears leave one figure for tomorrow" {
   dusk = Keeper.careful.game_at_dusk(2, 4)
-  saved = json.encode(dusk).replace(json.encode(dusk.tonight.ears), `{"west":150,"east":150}`)
-  tab = open_game(saved: json.decode<Game>(saved))
+  tonight = Night { ..dusk.tonight, ears: Ears { west: 150, east: 150 } }
+  tab = open_game(saved: altered(dusk, tonight: tonight))
   expect tab.texts(css(".readiness output")) == ["18%"] and tab.is_visible("After a sleep: 18%")
 }
 
 test "a kit that has gone home has no tomorrow in the notebook" {
-  tab = open_game(saved: Keeper.careful.game_at_dusk(2, 9))
+  tab = open_game(saved: released_itri())
   expect tab.is_visible("Itri goes home") and tab.count(css(".forecast")) == 0
 }
 
@@ -121,7 +121,7 @@ test "the trial is recommended for a kit that would probably pass, whatever its 
   figures = tab.texts(css(".forecast"))
   tab.reload()
   expect tab.texts(css(".forecast")) == figures
-  put_save_text(tab, json.encode(dusk).replace(`"kit_number":3`, `"kit_number":4`))
+  put_save(tab, altered(dusk, kit_number: 4))
   tab.reload()
   expect news(tab).starts_with("Anzar") and tab.texts(css(".forecast")) == figures
 }

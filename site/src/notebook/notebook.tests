@@ -1,16 +1,12 @@
-import json
 import test_tabs { BrowserTab, css, wait }
 import ../helpers { give_lesson, open_game, press_sand }
-import ../rules/game { Game }
+import ../rules/game { Game, altered }
 import ../rules/inner_map { InnerMap }
 import ../rules/maps { map_with }
 
 with test_tabs
 
-fn open_with(map: InnerMap) -> BrowserTab {
-  saved = json.encode(Game(2)).replace(json.encode(Game(2).map), json.encode(map))
-  open_game(saved: json.decode<Game>(saved))
-}
+fn open_with(map: InnerMap) -> BrowserTab { open_game(saved: altered(Game(2), map: map)) }
 
 // Where the rustle begins in one ear's trace.
 fn onset(tab: BrowserTab, ear: Int) -> F64? {

@@ -1,7 +1,7 @@
-import json
 import random
 import ./ears { Ears }
-import ./game { Game, Move, trial_to_come }
+import ./game { Game, altered, trial_to_come }
+import ./games { after_moves }
 import ./ground { Depth }
 import ./hunt { no_noise }
 import ./keepers { Keeper }
@@ -89,17 +89,11 @@ fn outlook_of(played: Game) -> Outlook {
   after_sleep(played.tonight.ears, played.map, played.leans_west)
 }
 
-// The same game under another kit's number, which gives it other luck.
-fn renumbered(played: Game, kit_number: Int) -> Game {
-  saved = json.encode(played)
-    .replace(`"kit_number":` + "{played.kit_number},", `"kit_number":` + "{kit_number},")
-  json.decode<Game>(saved) catch _ { panic("the save can't be read") }
-}
+// Under another number, the same game has other luck.
+fn renumbered(played: Game, kit_number: Int) -> Game { altered(played, kit_number: kit_number) }
 
 fn readiness_after_sleep(dusk: Game) -> Int {
-  var played = copy dusk
-  for move in [Move.begin(:practice), :sleep] { _ = played.play(move) }
-  Survey(played).readiness()
+  Survey(after_moves(dusk, [:begin(:practice), :sleep])).readiness()
 }
 
 test "real sleeps reach both ends of the range, and never leave it, whichever way the kit leans" {
@@ -136,9 +130,8 @@ test "an imagined trial ends just as a real one with the same beetles and luck, 
   set_time_limit(120s)
   belly = each(0..=3)
   for dusk in dusks() {
-    fed_so = json.decode<Game>(json.encode(dusk).replace(`"belly":2`, `"belly":` + "{belly}"))
     for number in 0..50 {
-      played = renumbered(fed_so, number)
+      played = altered(dusk, kit_number: number, belly: belly)
       expect passes_trial(played.kit(), played.belly, trial_to_come(played))
         == passes_real_trial(played)
     }

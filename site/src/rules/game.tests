@@ -1,4 +1,5 @@
 import ./ears { Ears }
+import ./games { anzars_lessons, burying, itri_after }
 import ./ground { Depth }
 import ./hunt { no_noise }
 import ./inner_map { Memory }
@@ -7,6 +8,23 @@ import ./night { Turn }
 
 const far = Beetle { bearing: 0, distance: 300, depth: :shallow }
 const near = Beetle { bearing: 0, distance: 80, depth: :shallow }
+
+// The same game with these parts changed. It's here because only this module can build a Game.
+pub fn altered(
+  game: Game,
+  kit_number: Int? = none,
+  map: InnerMap? = none,
+  belly: Belly? = none,
+  tonight: Night? = none,
+) -> Game {
+  Game {
+    ..game,
+    kit_number: kit_number else game.kit_number,
+    map: map else game.map,
+    belly: belly else game.belly,
+    tonight: tonight else game.tonight,
+  }
+}
 
 // A trial night for a kit with a true map, after these turns.
 fn trial_after(caught: Int, hand_fed: Int = 0, missed: Int = 0) -> Game {
@@ -191,12 +209,6 @@ test "any moves can be tried, and every hunt is written down" (kit_number: Int, 
   expect (game.past + [game.tonight]).sum(each => each.catches() + each.misses()) == hunts
 }
 
-fn itri_after(moves: [Move]) -> Game {
-  var played = Game(2)
-  for move in moves { _ = played.play(move) }
-  played
-}
-
 test "a kit of the same number is another kit if its diary differs" {
   earlier = itri_after([:sleep, :begin(:practice), :hand_feed])
   expect itri_after([:sleep, :begin(:practice), :hand_feed, :sleep]).goes_on_from(earlier)
@@ -206,13 +218,6 @@ test "a kit of the same number is another kit if its diary differs" {
   expect not itri_after([:sleep, :begin(:trial), :hand_feed]).goes_on_from(earlier)
   expect not itri_after([:hand_feed, :sleep, :begin(:practice), :hand_feed]).goes_on_from(earlier)
 }
-
-// Three nights of lessons, each a bearing and a distance, that leave a kit's map flat in the west.
-const anzars_lessons: List<List<(Int, Int)>> = [
-  [(-50, 90), (-40, 120)],
-  [(-25, 160), (-25, 160), (-40, 160)],
-  [(-50, 100), (-25, 240), (-50, 140), (-25, 290), (-45, 290)],
-]
 
 // How many degrees off the kit places a rustle from this bearing, with no noise.
 fn degrees_off(played: Game, bearing: Int) -> Int {
@@ -228,26 +233,11 @@ fn expect_aim_kept(edit played: Game, move: Move) {
   }
 }
 
-pub fn anzar_on_night_4() -> Game {
-  var anzar = Game(4)
-  for night in anzars_lessons {
-    for (bearing, distance) in night {
-      expect_aim_kept(edit anzar, :bury(Beetle { bearing, distance, depth: :shallow }))
-    }
-
-    for move in [Move.sleep, :begin(:practice)] { _ = anzar.play(move) }
-  }
-
-  anzar
-}
-
 test "a catch at 70° west doesn't spoil Anzar's aim there, and he catches that beetle again" {
-  var anzar = anzar_on_night_4()
+  var anzar = Game(4)
+  for move in anzars_lessons() { expect_aim_kept(edit anzar, move) }
   expect degrees_off(anzar, -70) == 0
-  for _ in 0..2 {
-    expect_aim_kept(edit anzar, :bury(Beetle { bearing: -70, distance: 200, depth: :shallow }))
-  }
-
+  for _ in 0..2 { expect_aim_kept(edit anzar, burying(-70, 200)) }
   expect anzar.tonight.catches() == 2
 }
 

@@ -36,12 +36,20 @@ fn at_weakest(seen: Survey, depths: [Depth], westmost: Int) -> Beetle {
   Beetle { bearing: weakest.bearing, distance, depth: deepest }
 }
 
+// Night 1 has no dusk, so for that this gives the kit as it was rescued.
 pub fn Keeper.game_at_dusk(self, kit_number: Int, night: Int) -> Game {
   var played = Game(kit_number)
-  while played.night_number() < night and played.stage() != :released {
+  while played.night_number() < night {
+    if played.stage() == :released { panic("the kit went home before night {night}") }
     _ = played.play(@choose(played))
   }
 
+  played
+}
+
+pub fn Keeper.released_kit(self, kit_number: Int) -> Game {
+  var played = Game(kit_number)
+  while played.stage() != :released { _ = played.play(@choose(played)) }
   played
 }
 

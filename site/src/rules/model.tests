@@ -4,7 +4,8 @@ import json
 import random { Rng }
 import ./ears { Ears, Noise, Sound }
 import ./forecast
-import ./game { Game, Move, anzar_on_night_4 }
+import ./game { Game, Move }
+import ./games { anzar_on_night_4 }
 import ./ground { Beetle, Depth, Spot }
 import ./hunt { Hunt, Kit, Luck, no_noise }
 import ./inner_map { InnerMap, Memory }
