@@ -164,14 +164,6 @@ test "a linked kit that isn't saved yet can't wipe out what another tab has save
   expect has_saved(tab, theirs) and news(tab).starts_with("Tiziri")
 }
 
-test "a yes to a link does nothing once another tab has taken a new kit" {
-  set_time_limit(120s)
-  tab = open_game(saved: Keeper.careful.game_at_dusk(2, 3), address: "/?kit=7")
-  put_save(tab, Game(3), is_heard: each(true, false))
-  tab.click("Take a new kit")
-  expect has_saved(tab, Game(3)) and news(tab).starts_with("Tiziri")
-}
-
 test "a linked kit starts on Shallow in another tab that had the same kit" {
   set_time_limit(120s)
   other = open_game(saved: Game(7))

@@ -21,6 +21,7 @@ fn alerts(tab: BrowserTab) -> List<Text> { tab.texts(role(:alert)).filter(text =
 
 fn tiziri() -> Text { json.encode(Game(3)) }
 
+// Seven meals are more than a night has beetles for.
 fn overfed() -> Text {
   tiziri().replace(`"turns":[]`, `"turns":[` + List.filled(7, `"hand_fed"`).join(",") + "]")
 }
@@ -77,7 +78,7 @@ test "the newest save that's there decides, and the message shows exactly if tha
   }
 }
 
-test "the message shows whatever is wrong with the save" {
+test "whatever is wrong with the save, it gives a new kit and the message, and not a broken page" {
   set_time_limit(120s)
   damaged: List<Text> = [
     "",
@@ -85,7 +86,11 @@ test "the message shows whatever is wrong with the save" {
     `{}`,
     tiziri().first_bytes(500),
     tiziri().replace(`"belly":2`, `"belly":4`),
+    overfed(),
     tiziri().replace(`"doubt":140`, `"doubt":-1`),
+    tiziri().replace(`"doubt":140`, `"doubt":9223372036854775807`),
+    tiziri().replace(`"crispness":`, `"crispness":-`),
+    tiziri().replace(`"lag":-`, `"lag":-900000000000000`),
     tiziri().replace(`"west":60`, `"west":151`),
     "[".repeat(100_000),
   ]

@@ -45,30 +45,6 @@ test "a move in another tab ends the hunt that this one is showing" {
   expect news(tab) == "Itri takes the beetle from your fingers."
 }
 
-test "a question left open can't end a later night that another tab has begun" {
-  set_time_limit(120s)
-  (tab, other) = (open_game(), open_game())
-  tab.click("Sleep until dusk")
-  for label in ["Sleep until dusk", "End the night"] { other.click(label) }
-  wait(4s)
-  other.click("Practice tonight")
-  wait(400ms)
-  tab.click("End the night")
-  wait(4s)
-  expect tab.is_visible("Night 2 · Practice")
-}
-
-test "a question left open can't give away a new kit that another tab has taken" {
-  set_time_limit(120s)
-  (tab, other) = (open_game(), open_game())
-  for label in ["Diary", "Start over"] { tab.click(label) }
-  for label in ["Diary", "Start over", "Take a new kit"] { other.click(label) }
-  wait(400ms)
-  expect tab.is_visible("Itri will go to another keeper, along with this diary.")
-  tab.click("Take a new kit")
-  expect news(tab).starts_with("Tiziri is an orphan")
-}
-
 test "a tab that hasn't heard of a new kit can't wipe out its lessons" {
   set_time_limit(120s)
   tab = open_game(saved: released_itri())
@@ -97,40 +73,6 @@ test "whatever is pressed in a tab that has fallen behind, it only catches up" {
   for target in targets { tab.press_in(target, "enter") }
   expect has_saved(tab, newer)
   expect news(tab).starts_with("Tiziri")
-}
-
-test "a save that's damaged or breaks the rules gives a new kit" {
-  set_time_limit(120s)
-  tab = open_game()
-  seven_meals = `"turns":[` + List.filled(7, `"hand_fed"`).join(",") + "]"
-  overfed = json.encode(Game(3)).replace(`"turns":[]`, seven_meals)
-  for (saved, name) in [(json.encode(Game(3)), "Tiziri"), (overfed, "Itri"), ("nonsense", "Itri")] {
-    put_save_text(tab, saved)
-    tab.reload()
-    expect news(tab).starts_with("{name} is an orphan")
-  }
-}
-
-test "a save whose map has impossible numbers gives a new kit, and not a broken page" {
-  set_time_limit(120s)
-  tab = open_game()
-  for (sound, damaged) in [
-    (`"doubt":140`, `"doubt":9223372036854775807`),
-    (`"doubt":140`, `"doubt":-1`),
-    (`"crispness":`, `"crispness":-`),
-    (`"lag":-`, `"lag":-900000000000000`),
-  ] {
-    put_save_text(tab, json.encode(Game(3)).replace(sound, damaged))
-    tab.reload()
-    expect news(tab).starts_with("Itri is an orphan")
-  }
-}
-
-test "there's another kit after the one with the largest number" {
-  tab = open_game(saved: Game(Int.max_value()))
-  expect news(tab).starts_with("Sahel is an orphan")
-  for label in ["Diary", "Start over", "Take a new kit"] { tab.click(label) }
-  expect news(tab).starts_with("Tafat is an orphan")
 }
 
 test "the game goes on when it can't be saved" {

@@ -29,3 +29,18 @@ pub fn anzars_lessons() -> List<Move> {
 }
 
 pub fn anzar_on_night_4() -> Game { after_moves(Game(4), anzars_lessons()) }
+
+pub fn in_practice(kit_number: Int, night: Int, keeper: Keeper = :doting) -> Game {
+  after_moves(keeper.game_at_dusk(kit_number, night), [:begin(:practice)])
+}
+
+// What another tab may save while one shows `in_practice(2, 2)`, and whether it's another kit.
+pub fn later_saves() -> List<(Game, Bool)> {
+  [
+    (in_practice(2, 4), false),
+    (in_practice(3, 1), true),
+    (in_practice(10, 2), true),
+    (in_practice(2, 1), true),
+    (in_practice(2, 2, keeper: :timid), true),
+  ]
+}
