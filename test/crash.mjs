@@ -4,17 +4,15 @@ import assert from "node:assert/strict"
 import { setTimeout as sleep } from "node:timers/promises"
 import { check } from "./lib/chromium.mjs"
 
-const question = browser => browser.run(() => document.querySelector("dialog")?.innerText ?? null)
-
 async function expectQuestion(browser, name) {
   await browser.sees("Start over with kit 7?")
-  assert.match(await question(browser), new RegExp(`your diary of ${name} won't be kept`))
+  assert.match(await browser.question(), new RegExp(`your diary of ${name} won't be kept`))
 }
 
 async function expectRescuedSahel(browser) {
   for (const text of ["Sahel is an orphan", "Night 1 · Practice", "16.6° off"]) await browser.sees(text)
   await sleep(500)
-  assert.equal(await question(browser), null)
+  assert.equal(await browser.question(), null)
 }
 
 async function takeSahel(browser) {

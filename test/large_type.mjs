@@ -1,7 +1,7 @@
 #!/usr/bin/env node
 // A lesson's figures, with the browser's font size turned up.
 import { check } from "./lib/chromium.mjs"
-import { aimAt, aimByKeys, expectFiguresClear, itriAtDusk5, openSave } from "./lib/figures.mjs"
+import { aimAt, aimByKeys, expectFiguresClear, itriAtDusk5 } from "./lib/figures.mjs"
 
 for (const [width, height] of [[640, 900], [820, 1180]]) {
   await check(`at 24 pixels the figures are clear in ${width} by ${height}, on nights 1 and 5`, async browser => {
@@ -11,7 +11,7 @@ for (const [width, height] of [[640, 900], [820, 1180]]) {
     await aimAt(browser, 0, 150)
     await expectFiguresClear(browser, 18, "night 1")
 
-    await openSave(browser, itriAtDusk5)
+    await browser.openSave(itriAtDusk5)
     await browser.press("Practice tonight")
     await browser.sees("Night 5 · Practice")
     await aimAt(browser, 0, 150)
@@ -29,7 +29,7 @@ lateSave.tonight.plan = "practice"
 
 for (const [state, save] of [["on night 100", JSON.stringify(lateSave)], ["beside a refused save's message", "nonsense"]]) {
   await check(`at every font size the figures are clear in any window, ${state}`, async browser => {
-    await openSave(browser, save)
+    await browser.openSave(save)
     await browser.sees(save == "nonsense" ? "couldn't be read" : "Night 100 · Practice")
     await aimByKeys(browser)
     for (let font = 16; font <= 24; font++) {

@@ -4,7 +4,7 @@
 // slow as the check likes. Until it's over, the page mustn't ask about a game or save over one.
 import assert from "node:assert/strict"
 import { setTimeout as sleep } from "node:timers/promises"
-import { check } from "./lib/chromium.mjs"
+import { check, saveKeyIn } from "./lib/chromium.mjs"
 
 const link = "/?kit=7"
 
@@ -16,16 +16,14 @@ const story = [
   { address: "/", presses: ["Hand-feed"], news: "Sahel takes", atStake: "Sahel" },
 ]
 
-const question = browser => browser.run(() => document.querySelector("dialog")?.innerText ?? null)
-const stored = browser => browser.run(() => ({ ...localStorage }))
-const saveIn = state => Object.entries(state).find(([key]) => key.endsWith("/fennec"))?.[1]
+const saveIn = state => state[saveKeyIn(state)]
 
 // Returns what was stored before each step.
 async function play(browser, steps) {
   const states = []
   for (const { address, presses, news } of steps) {
     await browser.openGame(address)
-    states.push(await stored(browser))
+    states.push(await browser.stored())
     for (const label of presses) await browser.press(label)
     await browser.sees(news)
     await sleep(1000)
@@ -61,15 +59,15 @@ async function openAfterCrash(browser, state, address, meanwhile = async () => {
   await browser.until(() => window.isHeld)
   await meanwhile()
   await sleep(300)
-  assert.equal(await question(browser), null, "it asked too soon")
-  assert.equal(saveIn(await stored(browser)), saveIn(state), "it saved too soon")
+  assert.equal(await browser.question(), null, "it asked too soon")
+  assert.equal(saveIn(await browser.stored()), saveIn(state), "it saved too soon")
   await browser.run(() => window.restore())
 }
 
 for (const [index, { news, atStake }] of story.entries()) {
   await check(`whatever a crash took, a link goes by the save in which "${news}"`, async browser => {
     const states = await play(browser, story.slice(0, index + 1))
-    const latest = saveIn(await stored(browser))
+    const latest = saveIn(await browser.stored())
     for (const state of states) {
       await openAfterCrash(browser, state, link)
       await browser.sees(news)
@@ -79,8 +77,8 @@ for (const [index, { news, atStake }] of story.entries()) {
       }
 
       await browser.until(() => location.search == "")
-      assert.equal(await question(browser), null)
-      assert.equal(saveIn(await stored(browser)), latest)
+      assert.equal(await browser.question(), null)
+      assert.equal(saveIn(await browser.stored()), latest)
     }
 
     if (!atStake) return
@@ -92,7 +90,7 @@ for (const [index, { news, atStake }] of story.entries()) {
 
 await check("nothing that's pressed before the save is back can replace it", async browser => {
   const [nothing] = await play(browser, story.slice(0, 1))
-  const latest = saveIn(await stored(browser))
+  const latest = saveIn(await browser.stored())
   for (const [address, presses] of [[link, ["Hand-feed"]], ["/", story[1].presses]]) {
     await openAfterCrash(browser, nothing, address, async () => {
       for (const label of presses) await browser.press(label)
@@ -100,7 +98,7 @@ await check("nothing that's pressed before the save is back can replace it", asy
 
     await browser.sees("Itri takes")
     await sleep(300)
-    assert.equal(saveIn(await stored(browser)), latest)
+    assert.equal(saveIn(await browser.stored()), latest)
   }
 })
 
@@ -108,5 +106,5 @@ await check("with nothing to restore, a move that had to wait is made, and no qu
   await openAfterCrash(browser, {}, link, () => browser.press("Hand-feed"))
   await browser.sees("Sahel takes")
   await browser.until(() => location.search == "")
-  assert.equal(await question(browser), null)
+  assert.equal(await browser.question(), null)
 })

@@ -41,6 +41,9 @@ export async function check(title, steps) {
 
 server.unref()
 
+// Stet puts a prefix of its own before the slot's key.
+export const saveKeyIn = stored => Object.keys(stored).find(key => key.endsWith("/fennec"))
+
 class Browser {
   profile = mkdtempSync(join(tmpdir(), "fennec-"))
   #process
@@ -115,11 +118,24 @@ class Browser {
     await this.until(() => document.querySelector("canvas") != null)
   }
 
-  // This puts the text in place of the game that's saved, so there has to be one.
+  // Opens the game with this text as its save. A move is made first, to learn the save's whole key.
   async openSave(text) {
-    await this.goTo("/empty")
-    await this.run(text => (localStorage[Object.keys(localStorage).find(key => key.endsWith("/fennec"))] = text), text)
     await this.openGame()
+    await this.press("Hand-feed")
+    await this.sees("takes the beetle")
+    await this.goTo("/empty")
+    await this.run((key, text) => (localStorage[key] = text), saveKeyIn(await this.stored()), text)
+    await this.openGame()
+  }
+
+  // All that's in the site's local storage.
+  stored() {
+    return this.run(() => ({ ...localStorage }))
+  }
+
+  // The text of the dialog that's open, or null.
+  question() {
+    return this.run(() => document.querySelector("dialog")?.innerText ?? null)
   }
 
   async setFontSize(pixels) {

@@ -5,13 +5,6 @@ import { readFileSync } from "node:fs"
 // The careful keeper's Itri at the dusk of night 5, as an earlier build saved her.
 export const itriAtDusk5 = readFileSync(new URL("itri_at_dusk_5.json", import.meta.url), "utf8")
 
-export async function openSave(browser, text) {
-  await browser.openGame()
-  await browser.press("Hand-feed")
-  await browser.sees("takes the beetle")
-  await browser.openSave(text)
-}
-
 export async function aimAt(browser, bearing, cm) {
   await browser.moveMouse(await browser.pixelOf(bearing, cm))
   await browser.until(() => document.querySelector(".lesson-tag") != null)
