@@ -1,0 +1,116 @@
+// How a find corrects the map.
+part of inner_map
+
+// A find changes only the directions that are less than this many degrees from it.
+pub const lesson_width = 35
+
+// A find may leave the aim at its own bearing worse, but only if it's then within this many
+// degrees.
+const aim_slack = 6
+
+// Corrects the map around a beetle that was found, given how it sounded from the lookout.
+pub fn InnerMap.learn(edit self, hearer: Ears, beetle: Beetle, sound: Sound) {
+  proved require sound.could_be_of(beetle)
+
+  claim every direction: Direction {
+    if (direction - beetle.bearing).abs() >= lesson_width { @at(direction) == old @at(direction) }
+  }
+
+  // In the beetle's own direction, the lesson brings the map nearer to what was heard.
+  spec error_before = ((old @at(beetle.bearing)).lag - sound.lag).abs()
+  claim (@at(beetle.bearing).lag - sound.lag).abs() <= max(0, error_before - 1)
+  claim is_lesson(old self, self, beetle, sound)
+  claim is_truer(old self, self, hearer, beetle, sound)
+
+  // No rustle at the lookout has more noise than this.
+  spec is_near_the_truth = (sound.lag - hearer.lag_from(beetle.bearing)).abs() <= 90
+  claim if is_near_the_truth and not has_decoy(old self, hearer, beetle.bearing) {
+    keeps_aim(old self, self, hearer, beetle.bearing)
+  }
+
+  // Truer memories don't always give a truer aim, since a lesson can change which of several poor
+  // fits is the best. Then the kit learns the directions beside the beetle by heart, as few as will
+  // do.
+  allowed = max(aim_slack, @degrees_off(hearer, beetle.bearing))
+  var by_heart = 0, taught = @after_lesson(hearer, beetle, sound, 0)
+  while taught.degrees_off(hearer, beetle.bearing) > allowed and by_heart < lesson_width - 1 {
+    invariant taught == @after_lesson(hearer, beetle, sound, by_heart)
+
+    by_heart += 1
+    taught = @after_lesson(hearer, beetle, sound, by_heart)
+  }
+
+  proof if by_heart == 34 and is_near_the_truth and not has_decoy(self, hearer, beetle.bearing) {
+    whole_lesson_keeps_aim(self, taught, hearer, beetle.bearing, sound.lag)
+  }
+
+  self = taught
+}
+
+// How far from this bearing the kit places a rustle from it, with no noise.
+fn InnerMap.degrees_off(self, hearer: Ears, bearing: Bearing) -> Int {
+  (@best_match(hearer.lag_from(bearing)) - bearing).abs()
+}
+
+// The lags up to `by_heart` degrees to each side of the beetle are learned in full.
+fn InnerMap.after_lesson(
+  self,
+  hearer: Ears,
+  beetle: Beetle,
+  sound: Sound,
+  by_heart: Int,
+) -> InnerMap {
+  proved require sound.could_be_of(beetle)
+
+  claim is_lesson(self, result, beetle, sound) and is_truer(self, result, hearer, beetle, sound)
+  claim is_learned_by_heart(self, result, hearer, beetle.bearing, sound.lag, by_heart)
+
+  InnerMap {
+    memories: List.filled_by(2 * edge + 1, index => {
+      direction = index - edge
+
+      // The kit can feel how far apart its ears now stand, and so how fast the lag changes to each
+      // side. The map can't tell it that, since the map may date from smaller ears.
+      shown = Memory {
+        lag: sound.lag + hearer.lag_from(direction) - hearer.lag_from(beetle.bearing),
+        crispness: sound.gap * beetle.depth.cm,
+        doubt: 0,
+      }
+
+      @memories[index].corrected(shown, beetle, direction - beetle.bearing, by_heart)
+    }),
+  }
+}
+
+fn Memory.corrected(self, shown: Memory, beetle: Beetle, offset: Int, by_heart: Int) -> Memory {
+  claim if @is_possible() and shown.is_possible() { result.is_possible() }
+  claim min(@lag, shown.lag) <= result.lag <= max(@lag, shown.lag)
+  claim if offset.abs() <= 30 and @lag != shown.lag { result.lag != @lag }
+
+  if offset.abs() >= lesson_width { return self }
+  nearness = 100 - 100 * offset * offset / (lesson_width * lesson_width)
+  aim = aim_lesson(beetle.distance) * nearness / 100
+  Memory {
+    lag: if 1 <= offset.abs() <= by_heart { shown.lag } else { moved(@lag, shown.lag, aim) },
+    crispness: moved(@crispness, shown.crispness, depth_lesson(beetle.depth) * nearness / 100),
+    doubt: moved(@doubt, shown.doubt, aim / 2),
+  }
+}
+
+fn moved(from: Int, toward: Int, percent: Int) -> Int {
+  require 0 <= percent <= 100
+
+  claim min(from, toward) <= result <= max(from, toward)
+
+  toward + (from - toward) * (100 - percent) / 100
+}
+
+// These give the percentage of its error that a find takes away. A beetle underfoot says little
+// about direction, and one at the surface says little about depth.
+pub fn aim_lesson(distance: Distance) -> Int { 12 + (distance - ground.nearest) * 68 / 220 }
+
+pub table depth_lesson(depth: Depth) -> Int {
+  :shallow  => 8
+  :middling => 50
+  :deep     => 85
+}
