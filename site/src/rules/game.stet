@@ -163,7 +163,9 @@ pub fn Game.play(edit self, move: Move) -> Hunt? {
   }
 
   // No move spoils the kit's aim at the bearing of the beetle that it hunted.
-  claim if result is some(done) { spares_aim(old @map, @map, old @tonight.ears, done.beetle) }
+  claim if result is some(done) and not is_aim_exception(old @map, old @tonight.ears, done.beetle) {
+    keeps_aim(old @map, @map, old @tonight.ears, done.beetle.bearing)
+  }
 
   // Both ears grow at every sleep, until they're an adult's.
   claim if move == :sleep and old @allows(move) {
@@ -254,11 +256,10 @@ spec fn surprise(map: InnerMap, done: Hunt) -> Int {
   (map.at(done.beetle.bearing).lag - done.listens[0].sound.lag).abs()
 }
 
-// Tests show that every beetle is measured truly, and that play gives no map a decoy.
-spec fn spares_aim(before: InnerMap, after: InnerMap, hearer: Ears, beetle: Beetle) -> Bool {
-  if beetle.is_measured_truly() and not has_decoy(before, hearer, beetle.bearing) {
-    keeps_aim(before, after, hearer, beetle.bearing)
-  }
+// The two exceptions to `keeps_aim` never arise in play. Tests show that every beetle is measured
+// truly, and that play gives no map a decoy.
+spec fn is_aim_exception(map: InnerMap, hearer: Ears, beetle: Beetle) -> Bool {
+  not beetle.is_measured_truly() or has_decoy(map, hearer, beetle.bearing)
 }
 
 fn Game.hunt(edit self, beetle: Beetle) -> Hunt {
@@ -278,7 +279,9 @@ fn Game.hunt(edit self, beetle: Beetle) -> Hunt {
     identical(@map, old @map)
   }
 
-  claim spares_aim(old @map, @map, old @tonight.ears, beetle)
+  claim if not is_aim_exception(old @map, old @tonight.ears, beetle) {
+    keeps_aim(old @map, @map, old @tonight.ears, beetle.bearing)
+  }
 
   (kit, luck) = (@kit(), @next_luck())
   done = kit.hunt(beetle, luck)

@@ -3,6 +3,7 @@ part of inner_map
 
 // A find changes only the directions that are less than this many degrees from it.
 pub const lesson_width = 35
+const widest_offset = lesson_width - 1
 
 // A find may leave the aim at its own bearing worse, but only if it's then within this many
 // degrees.
@@ -22,29 +23,33 @@ pub fn InnerMap.learn(edit self, hearer: Ears, beetle: Beetle, sound: Sound) {
   claim is_lesson(old self, self, beetle, sound)
   claim is_truer(old self, self, hearer, beetle, sound)
 
-  // No rustle at the lookout has more noise than this.
-  spec is_near_the_truth = (sound.lag - hearer.lag_from(beetle.bearing)).abs() <= 90
+  spec is_near_the_truth = (sound.lag - hearer.lag_from(beetle.bearing)).abs() <= most_lag_noise
   claim if is_near_the_truth and not has_decoy(old self, hearer, beetle.bearing) {
     keeps_aim(old self, self, hearer, beetle.bearing)
   }
 
-  // Truer memories don't always give a truer aim, since a lesson can change which of several poor
-  // fits is the best. Then the kit learns the directions beside the beetle by heart, as few as will
-  // do.
   allowed = max(aim_slack, @degrees_off(hearer, beetle.bearing))
-  var by_heart = 0, taught = @after_lesson(hearer, beetle, sound, 0)
-  while taught.degrees_off(hearer, beetle.bearing) > allowed and by_heart < lesson_width - 1 {
-    invariant taught == @after_lesson(hearer, beetle, sound, by_heart)
+  self = @corrected(hearer, beetle, sound)
 
-    by_heart += 1
-    taught = @after_lesson(hearer, beetle, sound, by_heart)
+  // Truer memories don't always give a truer aim, since a lesson can change which of several poor
+  // fits is the best. Then the kit also learns the lags beside the beetle by heart, a degree to
+  // each side at a time, until its aim is good enough.
+  var offset = 0
+  while @degrees_off(hearer, beetle.bearing) > allowed and offset < widest_offset {
+    invariant is_lesson(old self, self, beetle, sound)
+    invariant is_truer(old self, self, hearer, beetle, sound)
+    invariant is_learned_by_heart(old self, self, hearer, beetle.bearing, sound.lag, offset)
+
+    offset += 1
+    @learn_by_heart(hearer, beetle, sound, beetle.bearing - offset)
+    @learn_by_heart(hearer, beetle, sound, beetle.bearing + offset)
   }
 
-  proof if by_heart == 34 and is_near_the_truth and not has_decoy(self, hearer, beetle.bearing) {
-    whole_lesson_keeps_aim(self, taught, hearer, beetle.bearing, sound.lag)
+  proof if offset == widest_offset
+      and is_near_the_truth
+      and not has_decoy(old self, hearer, beetle.bearing) {
+    whole_lesson_keeps_aim(old self, self, hearer, beetle.bearing, sound.lag)
   }
-
-  self = taught
 }
 
 // How far from this bearing the kit places a rustle from it, with no noise.
@@ -52,37 +57,42 @@ fn InnerMap.degrees_off(self, hearer: Ears, bearing: Bearing) -> Int {
   (@best_match(hearer.lag_from(bearing)) - bearing).abs()
 }
 
-// The lags up to `by_heart` degrees to each side of the beetle are learned in full.
-fn InnerMap.after_lesson(
-  self,
-  hearer: Ears,
-  beetle: Beetle,
-  sound: Sound,
-  by_heart: Int,
-) -> InnerMap {
+// What a find shows that a direction sounds like. The kit can feel how far apart its ears now
+// stand, and so how fast the lag changes to each side. The map can't tell it that, since the map
+// may date from smaller ears.
+fn shown_by(hearer: Ears, beetle: Beetle, sound: Sound, direction: Direction) -> Memory {
+  Memory {
+    lag: sound.lag + hearer.lag_from(direction) - hearer.lag_from(beetle.bearing),
+    crispness: sound.gap * beetle.depth.cm,
+    doubt: 0,
+  }
+}
+
+// Takes one direction's lag in full, if the map goes that far.
+fn InnerMap.learn_by_heart(edit self, hearer: Ears, beetle: Beetle, sound: Sound, direction: Int) {
+  proved require sound.could_be_of(beetle)
+
+  if direction.abs() > edge { return }
+  @memories[direction + edge].lag = shown_by(hearer, beetle, sound, direction).lag
+}
+
+// The map with each memory near the beetle moved part of the way to what the find shows.
+fn InnerMap.corrected(self, hearer: Ears, beetle: Beetle, sound: Sound) -> InnerMap {
   proved require sound.could_be_of(beetle)
 
   claim is_lesson(self, result, beetle, sound) and is_truer(self, result, hearer, beetle, sound)
-  claim is_learned_by_heart(self, result, hearer, beetle.bearing, sound.lag, by_heart)
+  claim is_learned_by_heart(self, result, hearer, beetle.bearing, sound.lag, 0)
 
   InnerMap {
     memories: List.filled_by(2 * edge + 1, index => {
       direction = index - edge
-
-      // The kit can feel how far apart its ears now stand, and so how fast the lag changes to each
-      // side. The map can't tell it that, since the map may date from smaller ears.
-      shown = Memory {
-        lag: sound.lag + hearer.lag_from(direction) - hearer.lag_from(beetle.bearing),
-        crispness: sound.gap * beetle.depth.cm,
-        doubt: 0,
-      }
-
-      @memories[index].corrected(shown, beetle, direction - beetle.bearing, by_heart)
+      shown = shown_by(hearer, beetle, sound, direction)
+      @memories[index].corrected(shown, beetle, direction - beetle.bearing)
     }),
   }
 }
 
-fn Memory.corrected(self, shown: Memory, beetle: Beetle, offset: Int, by_heart: Int) -> Memory {
+fn Memory.corrected(self, shown: Memory, beetle: Beetle, offset: Int) -> Memory {
   claim if @is_possible() and shown.is_possible() { result.is_possible() }
   claim min(@lag, shown.lag) <= result.lag <= max(@lag, shown.lag)
   claim if offset.abs() <= 30 and @lag != shown.lag { result.lag != @lag }
@@ -91,7 +101,7 @@ fn Memory.corrected(self, shown: Memory, beetle: Beetle, offset: Int, by_heart: 
   nearness = 100 - 100 * offset * offset / (lesson_width * lesson_width)
   aim = aim_lesson(beetle.distance) * nearness / 100
   Memory {
-    lag: if 1 <= offset.abs() <= by_heart { shown.lag } else { moved(@lag, shown.lag, aim) },
+    lag: moved(@lag, shown.lag, aim),
     crispness: moved(@crispness, shown.crispness, depth_lesson(beetle.depth) * nearness / 100),
     doubt: moved(@doubt, shown.doubt, aim / 2),
   }
