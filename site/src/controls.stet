@@ -6,6 +6,7 @@ import ./aim
 import ./narration
 import ./new_kit
 import ./play
+import ./rules/forager { can_hunt }
 import ./rules/forecast
 import ./rules/ground { Depth }
 import ./trial
@@ -89,7 +90,7 @@ view BuryButton() {
 }
 
 view FeedButton() {
-  is_needed = play.shown.belly == 0 and play.allows(:hand_feed)
+  is_needed = not can_hunt(play.shown.belly) and play.allows(:hand_feed)
 
   <button
     class.primary={is_needed}

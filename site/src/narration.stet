@@ -1,5 +1,6 @@
 // What the page says about the game.
 import ./acts { Act }
+import ./rules/forager { can_hunt }
 import ./rules/game { Game }
 import ./rules/ground { Depth }
 import ./rules/hunt { Hunt, Listen }
@@ -60,7 +61,7 @@ pub fn caption(
 fn urgent_advice(shown: Game, skill: Survey, depth: Depth) -> Text? {
   name = name_of(shown)
   if shown.tonight.beetles_left() == 0 { return "That was the last beetle. Let {name} sleep." }
-  if shown.belly == 0 {
+  if not can_hunt(shown.belly) {
     return "{name} is too hungry to hunt, and needs a beetle from your hand."
   }
 

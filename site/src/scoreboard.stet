@@ -1,7 +1,7 @@
 // What's written on the sky: the night, what has become of its beetles, and the kit's belly.
 import icons { Icon }
 import ./play
-import ./rules/game { Belly, full_belly }
+import ./rules/forager { Belly, full_belly }
 import ./rules/night { Turn }
 
 table appetite(belly: Belly) -> Str {

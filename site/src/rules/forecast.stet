@@ -2,7 +2,8 @@
 // know the luck to come.
 import random
 import ./ears { Ears, Noise, Percent, is_days_growth }
-import ./game { Belly, Game, full_belly }
+import ./forager { Belly, Forager, can_hunt }
+import ./game { Game }
 import ./ground { Beetle, lookout }
 import ./hunt { Kit, Luck, draw_luck }
 import ./inner_map { InnerMap }
@@ -116,30 +117,21 @@ pub fn chance_of_release(tonight: Ears, map: InnerMap, belly: Belly) -> Int {
   var rng = random.stream(0, 0), passes = 0
   for _ in 0..trials_tried {
     trial = wild.beetles(edit rng).map(beetle => (beetle, draw_luck(edit rng)))
-    if passes_trial(Kit { ears: tonight, map: copy map }, belly, trial) { passes += 1 }
+    if passes_trial(Forager(tonight, copy map, belly), trial) { passes += 1 }
   }
 
   nearest_percent(passes, trials_tried)
 }
 
-fn passes_trial(take kit: Kit, waking_belly: Belly, trial: [(Beetle, Luck)]) -> Bool {
-  var belly = waking_belly, catches = 0
+fn passes_trial(take forager: Forager, trial: [(Beetle, Luck)]) -> Bool {
+  var catches = 0
   for turn, (beetle, luck) in trial {
     // The rest of a trial can't change its verdict.
     if catches >= catches_for_release or catches + trial.size - turn < catches_for_release { break }
-    if belly == 0 {
-      belly = full_belly
-      continue
-    }
-
-    kit.is_hungry = belly <= 1
-    done = kit.hunt(beetle, luck)
-    if done.outcome() == :caught {
-      kit.map.learn(kit.ears, beetle, done.listens[0].sound)
-      belly = min(belly + 1, full_belly)
+    if not can_hunt(forager.belly) {
+      forager.hand_feed()
+    } else if forager.hunt(beetle, luck).outcome() == :caught {
       catches += 1
-    } else {
-      belly -= 1
     }
   }
 

@@ -132,8 +132,8 @@ test "an imagined trial ends just as a real one with the same beetles and luck, 
   for dusk in dusks() {
     for number in 0..50 {
       played = altered(dusk, kit_number: number, belly: belly)
-      expect passes_trial(played.kit(), played.belly, trial_to_come(played))
-        == passes_real_trial(played)
+      forager = Forager(played.tonight.ears, played.map, played.belly)
+      expect passes_trial(forager, trial_to_come(played)) == passes_real_trial(played)
     }
   }
 }

@@ -2,16 +2,12 @@
 import json { Json }
 import random { Rng }
 import ./ears { Ears, hears_near_the_truth, is_days_growth, rescued_ears }
+import ./forager { Belly, Forager, can_hunt, full_belly, waking_belly }
 import ./ground { Beetle, lookout }
 import ./hunt { Hunt, Kit, Luck, draw_luck }
 import ./inner_map { Direction, InnerMap, has_decoy, is_lesson, is_truer, keeps_aim }
 import ./night { Night, Plan, Stage, Turn }
 import ./wild
-
-pub const full_belly = 3
-const waking_belly = 2
-
-pub type Belly = Int where 0 <= it <= full_belly
 
 pub type Game {
   pub readonly kit_number: Int,
@@ -89,8 +85,10 @@ pub fn Game.kit(self) -> Kit {
   claim result.ears == @tonight.ears and result.map == @map
   claim result.is_hungry == (@belly is 0 | 1)
 
-  Kit { ears: @tonight.ears, map: @map, is_hungry: @belly <= 1 }
+  @forager().kit
 }
+
+fn Game.forager(self) -> Forager { Forager(@tonight.ears, @map, @belly) }
 
 pub fn Game.allows(self, move: Move) -> Bool {
   claim result == is_allowed(move, @tonight.plan, @tonight.turns.size, @tonight.catches(), @belly)
@@ -98,8 +96,8 @@ pub fn Game.allows(self, move: Move) -> Bool {
   has_beetle = @tonight.beetles_left() > 0
   match move {
     :begin(_) => @stage() == :dusk
-    :bury(_) => @stage() == :practice and has_beetle and @belly > 0
-    :hunt_wild => @stage() == :trial and @belly > 0
+    :bury(_) => @stage() == :practice and has_beetle and can_hunt(@belly)
+    :hunt_wild => @stage() == :trial and can_hunt(@belly)
     :hand_feed => has_beetle and @belly < full_belly
     :sleep => @stage() is :practice | :failed_trial
   }
@@ -228,10 +226,7 @@ pub fn Game.play(edit self, move: Move) -> Hunt? {
     :begin(plan) => @tonight.plan = plan
     :bury(beetle) => return @hunt(beetle)
     :hunt_wild => return @hunt(@next_wild_beetle())
-    :hand_feed => {
-      @tonight.turns.push(:hand_fed)
-      @belly = full_belly
-    }
+    :hand_feed => @hand_feed()
     :sleep => @sleep()
   }
 
@@ -283,22 +278,32 @@ fn Game.hunt(edit self, beetle: Beetle) -> Hunt {
     keeps_aim(old @map, @map, old @tonight.ears, beetle.bearing)
   }
 
-  (kit, luck) = (@kit(), @next_luck())
-  done = kit.hunt(beetle, luck)
+  var forager = @forager()
+  spec kit = forager.kit
+  luck = @next_luck()
+  done = forager.hunt(beetle, luck)
   prove done.listens[0].sound == kit.ears.hear(beetle, lookout, kit.is_hungry, luck[0])
   proof if beetle.is_measured_truly() {
     hears_near_the_truth(kit.ears, beetle, kit.is_hungry, luck[0])
   }
 
-  @tonight.turns.push(:hunted(done.outcome()))
-  if done.outcome() == :caught {
-    @map.learn(@tonight.ears, beetle, done.listens[0].sound)
-    @belly = min(@belly + 1, full_belly)
-  } else {
-    @belly = max(@belly - 1, 0)
-  }
-
+  @end_turn(:hunted(done.outcome()), forager)
   done
+}
+
+fn Game.hand_feed(edit self) {
+  var forager = @forager()
+  forager.hand_feed()
+  @end_turn(:hand_fed, forager)
+}
+
+// Writes the turn down, and keeps the map and the belly that it left the kit with.
+fn Game.end_turn(edit self, turn: Turn, take forager: Forager) {
+  require @tonight.beetles_left() > 0
+
+  @tonight.turns.push(turn)
+  @belly = forager.belly
+  @map = forager.kit.map
 }
 
 // The ears grow while the kit sleeps. Its map doesn't, and that's what throws old lessons off.
