@@ -1,5 +1,6 @@
 // What a rustle sounds like to two ears, and how that changes as they grow.
 import json { Json }
+import random { Rng }
 import ./ground { Bearing, Beetle, Spot, lookout }
 
 // Ears are measured in millimeters.
@@ -46,7 +47,35 @@ pub fn Ears.grown(self, west: Spurt, east: Spurt) -> Ears {
   Ears { west: min(@west + west, adult_length), east: min(@east + east, adult_length) }
 }
 
-// In a day the ear on the side that the kit leans to grows 7 to 9 mm, and the other 5 to 7.
+// In a day, one ear grows by one of the faster spurts, and the other by one of the slower.
+const faster_spurts: [Spurt; 3] = [7, 8, 9]
+const slower_spurts: [Spurt; 3] = [5, 6, 7]
+
+// The ear on the side that the kit leans to is never the slower, so growth doesn't undo that lean
+// for it.
+fn Ears.after_day(self, leans_west: Bool, faster: Spurt, slower: Spurt) -> Ears {
+  if leans_west { @grown(faster, slower) } else { @grown(slower, faster) }
+}
+
+// The ears after a day's growth that's left to luck.
+pub fn Ears.tomorrow(self, leans_west: Bool, edit rng: Rng) -> Ears {
+  slower = slower_spurts[rng.below(slower_spurts.size)]
+  faster = faster_spurts[rng.below(faster_spurts.size)]
+  @after_day(leans_west, faster, slower)
+}
+
+// All the ears that a day's growth could give.
+pub fn Ears.every_tomorrow(self, leans_west: Bool) -> List<Ears> {
+  claim result.size == 9
+  claim every grown: Ears { result.has(grown) == is_days_growth(self, grown, leans_west) }
+
+  faster_spurts.flat_map(
+    faster => slower_spurts.map(slower => @after_day(leans_west, faster, slower))
+  )
+}
+
+// In a day the ear on the side that the kit leans to grows 7 to 9 mm, and the other 5 to 7, and
+// each stops at 150. The claims check the code above against this, so it has its own numbers.
 pub spec fn is_days_growth(before: Ears, after: Ears, leans_west: Bool) -> Bool {
   (west, east) = if leans_west { (7, 5) } else { (5, 7) }
   min(before.west + west, 150) <= after.west <= min(before.west + west + 2, 150)

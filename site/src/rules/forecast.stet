@@ -71,21 +71,11 @@ pub fn after_sleep(today: Ears, map: InnerMap, leans_west: Bool) -> Outlook {
   }
 
   // More growth isn't always worse, so every day's growth has to be tried.
-  figures = ears_tomorrow(today, leans_west).map(grown => readiness_with(grown, map))
+  figures = today.every_tomorrow(leans_west).map(grown => readiness_with(grown, map))
   Outlook {
     least: figures.min() else panic("no growth"),
     most: figures.max() else panic("no growth"),
   }
-}
-
-fn ears_tomorrow(today: Ears, leans_west: Bool) -> List<Ears> {
-  claim result.size == 9
-  claim every grown: Ears {
-    result.has(grown) == is_days_growth(today, grown, leans_west)
-  }
-
-  (west, east) = if leans_west { (7, 5) } else { (5, 7) }
-  List.filled_by(9, index => today.grown(west + index / 3, east + index % 3))
 }
 
 fn readiness_with(grown: Ears, map: InnerMap) -> Int {

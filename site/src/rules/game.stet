@@ -309,16 +309,7 @@ fn Game.end_turn(edit self, turn: Turn, take forager: Forager) {
 // The ears grow while the kit sleeps. Its map doesn't, and that's what throws old lessons off.
 fn Game.sleep(edit self) {
   var rng = @dice(:growth)
-  (slower, faster) = (rng.between(5, 7), rng.between(7, 9))
-
-  // The ear on the side that the kit leans to is never the slower, so growth doesn't undo that
-  // lean for it.
-  grown = if @leans_west {
-    @tonight.ears.grown(faster, slower)
-  } else {
-    @tonight.ears.grown(slower, faster)
-  }
-
+  grown = @tonight.ears.tomorrow(@leans_west, edit rng)
   @past.push(@tonight)
   @tonight = Night { ears: grown, plan: none, turns: [] }
   @belly = waking_belly
