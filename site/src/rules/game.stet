@@ -1,11 +1,11 @@
 // The rearing of one kit, from its rescue to its release. Only `Game.play` changes a game.
 import json { Json }
 import random { Rng }
-import ./ears { Ears, hears_near_the_truth, is_days_growth, rescued_ears }
-import ./forager { Belly, Forager, can_hunt, full_belly, waking_belly }
-import ./ground { Beetle, lookout }
+import ./ears { is_days_growth, rescued_ears }
+import ./forager { Belly, Forager, can_hunt, full_belly, is_taught_by, waking_belly }
+import ./ground { Beetle }
 import ./hunt { Hunt, Kit, Luck, draw_luck }
-import ./inner_map { Direction, InnerMap, has_decoy, is_lesson, is_truer, keeps_aim }
+import ./inner_map { InnerMap }
 import ./night { Night, Plan, Stage, Turn }
 import ./wild
 
@@ -141,71 +141,23 @@ pub fn Game.play(edit self, move: Move) -> Hunt? {
       and done.beetle == (if move is :bury(buried) { buried } else { old @next_wild_beetle() })
   }
 
-  // Only finding a beetle corrects the map, and only around that beetle's direction.
-  claim if not is_find(result) { identical(@map, old @map) }
-  claim if result is some(done) {
-    every direction: Direction {
-      (direction - done.beetle.bearing).abs() < 35 or @map.at(direction) == old @map.at(direction)
-    }
-  }
-
-  // Every find does correct it, toward what the kit heard from its lookout.
+  // Only finding a beetle corrects the map, and every find does.
   claim if result is some(done) and is_find(result) {
-    surprise(@map, done) <= max(0, surprise(old @map, done) - 1)
-      and is_lesson(old @map, @map, done.beetle, done.listens[0].sound)
+    is_taught_by(old @map, @map, old @tonight.ears, done)
+  } else {
+    identical(@map, old @map)
   }
 
-  // Measured against the truth, a find helps all around it, and misleads nowhere beyond its noise.
-  claim if result is some(done) and is_find(result) {
-    is_truer(old @map, @map, old @tonight.ears, done.beetle, done.listens[0].sound)
-  }
-
-  // No move spoils the kit's aim at the bearing of the beetle that it hunted.
-  claim if result is some(done) and not is_aim_exception(old @map, old @tonight.ears, done.beetle) {
-    keeps_aim(old @map, @map, old @tonight.ears, done.beetle.bearing)
-  }
-
-  // Both ears grow at every sleep, until they're an adult's.
-  claim if move == :sleep and old @allows(move) {
-    @tonight.ears.west >= min(old @tonight.ears.west + 5, 150)
-      and @tonight.ears.east >= min(old @tonight.ears.east + 5, 150)
-  }
-
-  // The ear on the side that the kit leans to is never the slower, as tomorrow's forecast takes it
-  // to.
-  claim if move == :sleep and old @allows(move) {
-    is_days_growth(old @tonight.ears, @tonight.ears, @leans_west)
-  }
-
-  // Neither grows by more than 9 mm, so old lessons are only slightly off.
-  claim @tonight.ears.west <= old @tonight.ears.west + 9
-  claim @tonight.ears.east <= old @tonight.ears.east + 9
-
-  // The night's count goes up by one for a beetle that the kit dug up, and for nothing else.
-  claim if move != :sleep {
-    @tonight.catches() == old @tonight.catches() + (if is_find(result) { 1 } else { 0 })
-  }
-
-  claim if move == :sleep and old @allows(move) { @tonight.turns.is_empty() }
-
-  // Each hunt and each hand-fed meal is written down as what it was, and uses up one beetle.
+  // Each move is written down as what it was. A hunt or a meal uses up one beetle, and only a sleep
+  // changes the ears.
   claim if old @allows(move) {
     match move {
       :begin(plan) => self == Game { ..old self, tonight: Night { ..old @tonight, plan } }
-      :sleep => @past == old @past + [old @tonight] and @tonight.plan is none
+      :sleep => comes_to_next_dusk(old self, self)
       :hand_feed => takes_turn(old self, self, :hand_fed)
       :bury(_) | :hunt_wild =>
         result is some(done) and takes_turn(old self, self, :hunted(done.outcome()))
     }
-  }
-
-  // A beetle that the keeper buried never counts toward release, and nor does anything but a wild
-  // one.
-  claim if trial_catches(self) > trial_catches(old self) { move == :hunt_wild and is_find(result) }
-
-  // No move gets the keeper out of a trial before its tenth beetle.
-  claim if old @tonight.plan == some(:trial) and old @tonight.turns.size < 10 {
-    @tonight.plan == some(:trial) and @past == old @past
   }
 
   // The belly is counted in thirds. A catch adds one, and any other hunt costs one.
@@ -216,6 +168,20 @@ pub fn Game.play(edit self, move: Move) -> Hunt? {
       :hand_feed => 3
       :bury(_) | :hunt_wild => if is_find(result) { min(old @belly + 1, 3) } else { old @belly - 1 }
     }
+  }
+
+  // The rest say that a release can't be cheated, whatever the rules above come to be. The night's
+  // count goes up by one for a beetle that the kit dug up, and for nothing else.
+  claim if move != :sleep {
+    @tonight.catches() == old @tonight.catches() + (if is_find(result) { 1 } else { 0 })
+  }
+
+  // Only a wild beetle counts toward release, and never one that the keeper buried.
+  claim if trial_catches(self) > trial_catches(old self) { move == :hunt_wild and is_find(result) }
+
+  // No move gets the keeper out of a trial before its tenth beetle.
+  claim if old @tonight.plan == some(:trial) and old @tonight.turns.size < 10 {
+    @tonight.plan == some(:trial) and @past == old @past
   }
 
   // No kindness can send home a kit that hasn't fed itself.
@@ -243,50 +209,23 @@ spec fn takes_turn(before: Game, after: Game, turn: Turn) -> Bool {
     and after.past == before.past
 }
 
+// The night goes in the diary, the next one is blank, and the ears have had a day's growth.
+spec fn comes_to_next_dusk(before: Game, after: Game) -> Bool {
+  after.past == before.past + [before.tonight]
+    and after.tonight.plan is none
+    and after.tonight.turns.is_empty()
+    and is_days_growth(before.tonight.ears, after.tonight.ears, before.leans_west)
+}
+
 spec fn trial_catches(game: Game) -> Int {
   if game.tonight.plan == some(:trial) { game.tonight.catches() } else { 0 }
-}
-
-spec fn surprise(map: InnerMap, done: Hunt) -> Int {
-  (map.at(done.beetle.bearing).lag - done.listens[0].sound.lag).abs()
-}
-
-// The two exceptions to `keeps_aim` never arise in play. Tests show that every beetle is measured
-// truly, and that play gives no map a decoy.
-spec fn is_aim_exception(map: InnerMap, hearer: Ears, beetle: Beetle) -> Bool {
-  not beetle.is_measured_truly() or has_decoy(map, hearer, beetle.bearing)
 }
 
 fn Game.hunt(edit self, beetle: Beetle) -> Hunt {
   require @tonight.beetles_left() > 0
 
-  claim result == old @kit().hunt(beetle, @next_luck())
-  claim takes_turn(old self, self, :hunted(result.outcome()))
-  claim every direction: Direction {
-    (direction - beetle.bearing).abs() < 35 or @map.at(direction) == old @map.at(direction)
-  }
-
-  claim if is_find(result) {
-    surprise(@map, result) <= max(0, surprise(old @map, result) - 1)
-      and is_lesson(old @map, @map, beetle, result.listens[0].sound)
-      and is_truer(old @map, @map, old @tonight.ears, beetle, result.listens[0].sound)
-  } else {
-    identical(@map, old @map)
-  }
-
-  claim if not is_aim_exception(old @map, old @tonight.ears, beetle) {
-    keeps_aim(old @map, @map, old @tonight.ears, beetle.bearing)
-  }
-
   var forager = @forager()
-  spec kit = forager.kit
-  luck = @next_luck()
-  done = forager.hunt(beetle, luck)
-  prove done.listens[0].sound == kit.ears.hear(beetle, lookout, kit.is_hungry, luck[0])
-  proof if beetle.is_measured_truly() {
-    hears_near_the_truth(kit.ears, beetle, kit.is_hungry, luck[0])
-  }
-
+  done = forager.hunt(beetle, @next_luck())
   @end_turn(:hunted(done.outcome()), forager)
   done
 }

@@ -38,11 +38,8 @@ spec fn is_learned_by_heart(
   heard: Int,
   by_heart: Int,
 ) -> Bool {
-  every direction: Direction {
-    offset = (direction - bearing).abs()
-    if offset >= 35 {
-      after.at(direction) == before.at(direction)
-    } else if 1 <= offset <= by_heart {
+  is_local(before, after, bearing) and every direction: Direction {
+    if 1 <= (direction - bearing).abs() <= by_heart {
       after.at(direction).lag == heard + hearer.lag_from(direction) - hearer.lag_from(bearing)
     }
   }

@@ -13,13 +13,7 @@ const aim_slack = 6
 pub fn InnerMap.learn(edit self, hearer: Ears, beetle: Beetle, sound: Sound) {
   proved require sound.could_be_of(beetle)
 
-  claim every direction: Direction {
-    if (direction - beetle.bearing).abs() >= lesson_width { @at(direction) == old @at(direction) }
-  }
-
-  // In the beetle's own direction, the lesson brings the map nearer to what was heard.
-  spec error_before = ((old @at(beetle.bearing)).lag - sound.lag).abs()
-  claim (@at(beetle.bearing).lag - sound.lag).abs() <= max(0, error_before - 1)
+  claim is_local(old self, self, beetle.bearing)
   claim is_lesson(old self, self, beetle, sound)
   claim is_truer(old self, self, hearer, beetle, sound)
 
@@ -80,8 +74,8 @@ fn InnerMap.learn_by_heart(edit self, hearer: Ears, beetle: Beetle, sound: Sound
 fn InnerMap.corrected(self, hearer: Ears, beetle: Beetle, sound: Sound) -> InnerMap {
   proved require sound.could_be_of(beetle)
 
+  claim is_local(self, result, beetle.bearing)
   claim is_lesson(self, result, beetle, sound) and is_truer(self, result, hearer, beetle, sound)
-  claim is_learned_by_heart(self, result, hearer, beetle.bearing, sound.lag, 0)
 
   InnerMap {
     memories: List.filled_by(2 * edge + 1, index => {

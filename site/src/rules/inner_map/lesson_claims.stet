@@ -1,7 +1,15 @@
 // What a lesson has to do to each memory.
 part of inner_map
 
-// What a find teaches about each of bearing, depth and doubt.
+// A find changes nothing 35° or more away.
+pub spec fn is_local(before: InnerMap, after: InnerMap, bearing: Bearing) -> Bool {
+  every direction: Direction {
+    (direction - bearing).abs() < 35 or after.at(direction) == before.at(direction)
+  }
+}
+
+// At the beetle's bearing, the lag and the sense of depth move toward what was heard, and the doubt
+// falls, each by its share. Nowhere does the doubt grow, or the sense of depth move the wrong way.
 pub spec fn is_lesson(before: InnerMap, after: InnerMap, beetle: Beetle, sound: Sound) -> Bool {
   (was, now) = (before.at(beetle.bearing), after.at(beetle.bearing))
   crispness = sound.gap * beetle.depth.cm
@@ -15,7 +23,7 @@ pub spec fn is_lesson(before: InnerMap, after: InnerMap, beetle: Beetle, sound: 
 }
 
 spec fn is_cut_by(percent: Int, error_before: Int, error_after: Int) -> Bool {
-  percent > 0 and error_after == error_before * (100 - percent) / 100
+  0 < percent <= 100 and error_after == error_before * (100 - percent) / 100
 }
 
 spec fn is_no_worse(was: Memory, now: Memory, crispness: Int) -> Bool {
