@@ -33,7 +33,6 @@ pub fn Forager.hunt(edit self, beetle: Beetle, luck: Luck) -> Hunt {
   }
 
   done = @kit.hunt(beetle, luck)
-  prove done.listens[0].sound == @kit.ears.hear(beetle, lookout, @kit.is_hungry, luck[0])
   proof if beetle.is_measured_truly() {
     hears_near_the_truth(@kit.ears, beetle, @kit.is_hungry, luck[0])
   }

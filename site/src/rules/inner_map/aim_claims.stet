@@ -91,7 +91,7 @@ proof fn whole_lesson_keeps_aim(
       prove fits_as_well(after, lag, now, bearing - 4 * side)
     }
   } else {
-    // The kit passes only memories that haven't changed.
+    // The kit passes only memories that haven't changed, so it stops where it did before.
     prove is_on_the_way(before, lag, now) and is_on_the_way(after, lag, was)
     prove now == was
   }

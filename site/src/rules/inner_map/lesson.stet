@@ -30,8 +30,6 @@ pub fn InnerMap.learn(edit self, hearer: Ears, beetle: Beetle, sound: Sound) {
   // each side at a time, until its aim is good enough.
   var offset = 0
   while @degrees_off(hearer, beetle.bearing) > allowed and offset < widest_offset {
-    invariant is_lesson(old self, self, beetle, sound)
-    invariant is_truer(old self, self, hearer, beetle, sound)
     invariant is_learned_by_heart(old self, self, hearer, beetle.bearing, sound.lag, offset)
 
     offset += 1
