@@ -12,6 +12,9 @@
   --gold: #ffc878;
   --aqua: #86e6f0;
   --rose: #ff9d9d;
+  --page-margin: 14px;
+  --choice-height: 40px;
+  --choice-gap: 8px;
 }
 
 html, body { background: var(--night); color: var(--ink) }
@@ -39,7 +42,7 @@ main {
   place-content: center;
   gap: 14px;
   min-height: 100dvh;
-  padding: 14px;
+  padding: var(--page-margin);
   background: none;
 }
 
@@ -49,33 +52,13 @@ canvas { display: block; width: 100%; height: auto; aspect-ratio: 960 / 620 }
 canvas.aiming { cursor: pointer }
 canvas:focus-visible { outline: 2px solid var(--gold); outline-offset: -7px }
 
-/* A lesson's tag goes below the picture, unless the sky has room for it. */
-.lesson-tag {
-  display: grid;
-  align-content: center;
-  min-height: var(--tag-height);
-  margin: 0;
-  padding: 8px 4px;
-  background: #0f0d22c8;
-  font-size: 0.85rem;
-  line-height: 1.35;
-  text-align: center;
-  pointer-events: none;
-}
-
-/* The page keeps room for the tag at its foot. If its length changed, the pit could move. */
-main { --tag-height: calc(4.6rem + 16px) }
-main:not(:has(.lesson-tag)) .notebook { margin-bottom: var(--tag-height) }
-
-/* Here the tag's longest line may wrap. */
-@media (width < 18em) { main { --tag-height: calc(5.75rem + 16px) } }
-
 main.dark .forecast { color: var(--gold) }
 
-/* It lies over the sky, so that the sand doesn't move under the pointer when it goes. */
+/* It lies over the sky, so that the sand doesn't move under the pointer when it goes. Above a phone's
+   width, its top is set with a lesson's figures, below. */
 .refused-save {
   position: absolute;
-  inset: calc(1cqw + 5rem) 12px auto;
+  inset-inline: 12px;
   width: fit-content;
   margin: 0 auto;
   padding: 6px 14px;
@@ -90,8 +73,8 @@ main.dark .forecast { color: var(--gold) }
 .caption { display: grid; align-content: start; gap: 2px; margin: 0; min-height: 3.2rem; max-width: none }
 .caption strong { font: 600 1.3rem/1.25 var(--font-heading) }
 .caption span { color: var(--faint) }
-.choices { display: flex; flex-wrap: wrap; align-items: center; gap: 8px; min-height: 42px; outline: none }
-.choices > button { min-height: 40px }
+.choices { display: flex; flex-wrap: wrap; align-items: center; gap: var(--choice-gap); min-height: 42px; outline: none }
+.choices > button { min-height: var(--choice-height) }
 .depths { margin-right: auto }
 .depths button { min-height: 36px }
 .depths button[aria-pressed="true"] { background: #4a4180; color: var(--gold) }
@@ -109,7 +92,7 @@ main.dark .forecast { color: var(--gold) }
 }
 
 .scoreboard :is(h1, p, ol) { margin: 0; padding: 0; color: var(--ink) }
-/* In a narrow picture the title and the beetles shrink, to leave room for a lesson's tag between them. */
+/* In a narrow picture the title and the beetles shrink. A lesson's figures, below, count on that. */
 .scoreboard h1 { font-size: min(1.75rem, 5cqw - 12px) }
 .tally { display: grid; align-content: start; justify-items: end; gap: 6px }
 .beetles { display: flex; gap: min(5px, 0.7cqw); list-style: none }
@@ -220,38 +203,13 @@ dialog.leaf { width: min(44rem, 100vw - 24px); max-width: none }
 }
 
 @media (max-width: 960px) {
-  /* Bury here may add a row, and a scrollbar that came with it would narrow the picture. */
-  html { overflow-y: scroll }
   main { grid-template-columns: minmax(0, 1fr); align-content: start }
   .notebook { display: grid; grid-template-columns: repeat(auto-fit, minmax(230px, 1fr)) }
 }
 
-/* A phone's sky is too small for a lesson's tag, or scrolled out of sight if it's held sideways. The
-   tag grows with the browser's font, so the room that it needs is measured by that too. */
-@media (width > 960px), (width > 600px) and (width > 37.5em) and (height > 500px) {
-  /* If the tag is below the picture here, the notebook is beside it, and is the longer column. */
-  main { --tag-height: 0px }
-
-  @container (width >= 34.75rem) {
-    /* The kit can stray outside the pit, but even a grown one's ears never reach the top of the sky. */
-    .lesson-tag {
-      position: absolute;
-      top: 1cqw;
-      left: 50%;
-      padding: 4px 10px;
-      translate: -50%;
-      border-radius: 8px;
-      font-size: 0.75rem;
-      white-space: nowrap;
-    }
-
-    .scoreboard h1 { font-size: min(1.75rem, 5cqw - 0.75rem) }
-  }
-}
-
 /* On a phone the sky is too small to write on, so the scoreboard goes above it. */
 @media (max-width: 600px) {
-  main { padding: 0 0 14px }
+  main { padding: 0 0 var(--page-margin) }
   .theater { border-radius: 0 }
   .notebook { padding-inline: 12px }
   .stage { margin-top: 92px }
@@ -271,6 +229,79 @@ dialog.leaf { width: min(44rem, 100vw - 24px); max-width: none }
   #trial-chance { width: 100%; margin: 0; text-align: center }
   .choices button { flex: 1; padding-inline: 3px }
   .choices .bury { flex-basis: 100%; order: -1 }
-  /* The page's foot keeps room for that row too. */
-  main:not(:has(.bury)) { padding-bottom: calc(14px + 48px) }
+}
+
+/* A lesson's figures
+   They go below the picture, unless the sky has room for them, and the pit mustn't move as they come
+   and go. All of that is here. After a change, run test/large_type.mjs and test/steady_pit.mjs. */
+
+main {
+  /* LessonFigures, in stage.stet, has four lines. Each is the font size below times its line height,
+     rounded up to 1.15rem, and 16px is the padding. If this came out too short, the figures would
+     outgrow the room that's kept for them. */
+  --figure-lines: 4;
+  --figures-height: calc(var(--figure-lines) * 1.15rem + 16px);
+}
+
+/* The longest line, "A find corrects…", needs a window of about 15em, and more in a wider typeface.
+   Under 18em it's allowed to wrap, so longer words would need a larger number. */
+@media (width < 18em) { main { --figure-lines: 5 } }
+
+.lesson-figures {
+  display: grid;
+  align-content: center;
+  min-height: var(--figures-height);
+  margin: 0;
+  padding: 8px 4px;
+  background: #0f0d22c8;
+  font-size: 0.85rem;
+  line-height: 1.35;
+  text-align: center;
+  pointer-events: none;
+}
+
+/* While they're away, the page's foot keeps their room. If its length changed, the pit could move. */
+main:not(:has(.lesson-figures)) .notebook { margin-bottom: var(--figures-height) }
+
+/* On a phone, a finger's aim also brings Bury here, in a row of its own. */
+@media (max-width: 600px) {
+  main:not(:has(.bury)) { padding-bottom: calc(var(--page-margin) + var(--choice-height) + var(--choice-gap)) }
+}
+
+/* Bury here may add a row above that width too, and a scrollbar that came with it would narrow the
+   picture. */
+@media (max-width: 960px) { html { overflow-y: scroll } }
+
+/* In the sky they begin at 1cqw and are about 4.55rem high, so this message goes just under them. */
+@media (width > 600px) { .refused-save { top: calc(1cqw + 5rem) } }
+
+/* The sky is tried in two columns, and in one that isn't a phone's. A phone's sky is too small, or
+   scrolled out of sight if it's held sideways. 37.5em is the phone's 600px at the usual font of 16px,
+   so that larger type asks for a wider window. */
+@media (width > 960px), (width > 600px) and (width > 37.5em) and (height > 500px) {
+  /* No room has to be kept here. The figures are in the sky, or else the notebook is beside them and
+     is the longer column. */
+  .lesson-figures { min-height: 0 }
+  main:not(:has(.lesson-figures)) .notebook { margin-bottom: 0 }
+
+  /* At 16px, 34.75rem is 556px. That's the picture in a window of 601px, less two page margins and a
+     17px scrollbar, and the figures only just fit there between the title and six beetles. Wider
+     figures, title or beetles would need more. Wider margins would need less, or a window of 37.5em
+     would have the figures below the picture with no room kept for them. */
+  @container (width >= 34.75rem) {
+    /* The kit can stray outside the pit, but even a grown one's ears never reach the top of the sky. */
+    .lesson-figures {
+      position: absolute;
+      top: 1cqw;
+      left: 50%;
+      padding: 4px 10px;
+      translate: -50%;
+      border-radius: 8px;
+      font-size: 0.75rem;
+      white-space: nowrap;
+    }
+
+    /* This is the title's usual size, with its 12px in rem, so that it makes way for larger type. */
+    .scoreboard h1 { font-size: min(1.75rem, 5cqw - 0.75rem) }
+  }
 }

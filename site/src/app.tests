@@ -64,7 +64,7 @@ test "aiming tells what a find there would teach" {
     "If found: 16% ready, 12.8° off",
   ]
   tab.hover(css(".caption"))
-  expect tab.count(css(".lesson-tag")) == 0
+  expect tab.count(css(".lesson-figures")) == 0
 }
 
 test "a press outside the pit or during a hunt buries nothing" {
@@ -87,7 +87,7 @@ test "a beetle can be buried with the keyboard" {
 test "the keyboard can aim between its large steps" {
   tab = open_game()
   for key in ["right", "shift+right", "shift+right"] { tab.press_in(css("canvas"), key) }
-  expect tab.texts(css(".lesson-tag b")) == ["7° east, 1.2 m"]
+  expect tab.texts(css(".lesson-figures b")) == ["7° east, 1.2 m"]
 }
 
 // Presses a key for each whole step, and with Shift for each of what's left.
@@ -109,14 +109,14 @@ test "the keyboard can bury any beetle" {
   tab = open_game()
   tab.press("{Int(beetle.depth) + 1}")
   aim_at(tab, F64(beetle.bearing), F64(beetle.distance))
-  tag_by_mouse = tab.texts(css(".lesson-tag"))
+  figures_by_mouse = figures(tab)
   tab.hover(css(".caption"))
 
   tab.press_in(css("canvas"), "enter")
   farther = beetle.distance - 120
   move_aim(tab, if beetle.bearing < 0 { "left" } else { "right" }, beetle.bearing.abs(), 5)
   move_aim(tab, if farther < 0 { "up" } else { "down" }, farther.abs(), 10)
-  expect tab.texts(css(".lesson-tag")) == tag_by_mouse
+  expect figures(tab) == figures_by_mouse
 
   tab.press("enter")
   expect has_saved(tab, itri_after([:bury(beetle)]))
@@ -125,9 +125,9 @@ test "the keyboard can bury any beetle" {
 test "the keyboard can put the aim away" {
   tab = open_game()
   tab.press_in(css("canvas"), "down")
-  expect tab.count(css(".lesson-tag")) == 1
+  expect tab.count(css(".lesson-figures")) == 1
   tab.press("escape")
-  expect tab.count(css(".lesson-tag")) == 0
+  expect tab.count(css(".lesson-figures")) == 0
 }
 
 test "a tap aims a beetle to bury, and an interrupted touch doesn't" {
@@ -136,13 +136,13 @@ test "a tap aims a beetle to bury, and an interrupted touch doesn't" {
   (x, y) = pixel_of(tab, 10.0, 120.0)
   tab.finger_down(css("canvas"), x, y)
   tab.cancel_touch()
-  expect news(tab).starts_with("Itri is an orphan") and tab.count(css(".lesson-tag")) == 0
+  expect news(tab).starts_with("Itri is an orphan") and tab.count(css(".lesson-figures")) == 0
 
   tab.finger_down(css("canvas"), x, y)
   tab.finger_up()
   tab.tap("Bury here")
   wait(11s)
-  expect news(tab).starts_with("Caught!") and tab.count(css(".lesson-tag")) == 0
+  expect news(tab).starts_with("Caught!") and tab.count(css(".lesson-figures")) == 0
 }
 
 test "the page fits a phone, where a press lands in the same place" {

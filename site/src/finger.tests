@@ -15,10 +15,10 @@ fn open_phone(saved: Game? = none) -> BrowserTab {
   tab
 }
 
-fn aimed_place(tab: BrowserTab) -> Text { tab.texts(css(".lesson-tag b")).join("") }
+fn aimed_place(tab: BrowserTab) -> Text { tab.texts(css(".lesson-figures b")).join("") }
 
 fn has_no_aim(tab: BrowserTab) -> Bool {
-  tab.count(css(".lesson-tag")) == 0 and not tab.is_visible("Bury here")
+  tab.count(css(".lesson-figures")) == 0 and not tab.is_visible("Bury here")
 }
 
 test "a tap only aims, and a double tap on Bury here buries one beetle" {

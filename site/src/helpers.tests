@@ -99,7 +99,7 @@ pub fn advice(tab: BrowserTab) -> Text { tab.texts(css(".caption span")).join(""
 pub fn notebook(tab: BrowserTab) -> List<Text> { tab.texts(css(".notebook output")) }
 
 // The lines of a lesson's figures, if any are showing.
-pub fn figures(tab: BrowserTab) -> List<Text> { tab.texts(css(".lesson-tag *")) }
+pub fn figures(tab: BrowserTab) -> List<Text> { tab.texts(css(".lesson-figures *")) }
 
 pub fn diary_rows(tab: BrowserTab) -> List<Text> {
   tab.texts(css("tbody tr")).filter(row => row != "")

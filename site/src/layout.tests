@@ -4,11 +4,11 @@ import ./rules/keepers { Keeper }
 
 with test_tabs
 
-test "a lesson's tag can be read at the side of a narrow window" {
+test "a lesson's figures can be read at the side of a narrow window" {
   tab = open_game()
   tab.resize(360, 740)
   aim_at(tab, -70.0, 300.0)
-  expect tab.bounding_box(css(".lesson-tag")).x >= 0.0
+  expect tab.bounding_box(css(".lesson-figures")).x >= 0.0
 }
 
 test "the belly can be seen during a trial on a small phone" {
@@ -37,7 +37,7 @@ test "nothing is cut off while aiming, at any width" {
   tab.click("Deep")
   for bearing in [-70.0, -35.0, 0.0, 35.0, 70.0] {
     aim_at(tab, bearing, 300.0)
-    expect tab.count(css(".lesson-tag")) == 1 and is_all_in_frame(tab)
+    expect tab.count(css(".lesson-figures")) == 1 and is_all_in_frame(tab)
   }
 }
 
@@ -48,9 +48,9 @@ test "on a phone the pit, a lesson's figures and Bury here all show, and none co
   picture = tab.bounding_box(css("canvas"))
   for (bearing, cm) in [(0.0, 80.0), (-70.0, 300.0), (0.0, 300.0)] {
     tap_sand(tab, bearing, cm)
-    (tag, button) = (tab.bounding_box(css(".lesson-tag")), tab.bounding_box("Bury here"))
+    (box, button) = (tab.bounding_box(css(".lesson-figures")), tab.bounding_box("Bury here"))
     expect tab.bounding_box(css("canvas")) == picture and picture.y >= 0.0
-    expect picture.y + picture.height <= tag.y and tag.y + tag.height <= button.y
+    expect picture.y + picture.height <= box.y and box.y + box.height <= button.y
     expect button.y + button.height <= 800.0 and is_all_in_frame(tab)
   }
 }
@@ -85,26 +85,26 @@ test "above 600 pixels a lesson's figures cover neither the pit, the kit nor any
 
   for (bearing, cm) in [(0.0, 150.0), (-70.0, 80.0), (70.0, 80.0), (-70.0, 300.0), (70.0, 300.0)] {
     aim_at(tab, bearing, cm)
-    tag = tab.bounding_box(css(".lesson-tag"))
+    box = tab.bounding_box(css(".lesson-figures"))
     expect figures(tab).size == 4 and tab.bounding_box(css("canvas")) == picture
-    expect picture.y <= tag.y
-    expect tag.y + tag.height <= picture.y + picture.height * highest_ear / 620.0
-    expect not words.any(part => part.overlaps(tag))
+    expect picture.y <= box.y
+    expect box.y + box.height <= picture.y + picture.height * highest_ear / 620.0
+    expect not words.any(part => part.overlaps(box))
   }
 
-  // A deep beetle's tag is the widest.
+  // A deep beetle's figures are the widest.
   tab.press("3")
-  expect not words.any(part => part.overlaps(tab.bounding_box(css(".lesson-tag"))))
+  expect not words.any(part => part.overlaps(tab.bounding_box(css(".lesson-figures"))))
 }
 
 test "on a phone held sideways, a lesson's figures are next to the pit, and both fit the window" {
   tab = open_game()
   tab.resize(844, 390)
   tab.press_in(css("canvas"), "enter")
-  (picture, tag) = (tab.bounding_box(css("canvas")), tab.bounding_box(css(".lesson-tag")))
+  (picture, box) = (tab.bounding_box(css("canvas")), tab.bounding_box(css(".lesson-figures")))
   (_, top_of_pit) = pixel_of(tab, 70.0, 75.0)
-  expect picture.y + picture.height <= tag.y
-  expect tag.y + tag.height - (picture.y + top_of_pit) <= 390.0
+  expect picture.y + picture.height <= box.y
+  expect box.y + box.height - (picture.y + top_of_pit) <= 390.0
 }
 
 test "the whole notebook fits a laptop's window" {

@@ -82,7 +82,7 @@ pub view Stage() {
 
   // A screen reader may not announce a status that appears along with its text, so this one stays.
   <div class="lesson" role="status">
-    if aim.lesson is some(lesson) { <LessonTag lesson={lesson}/> }
+    if aim.lesson is some(lesson) { <LessonFigures lesson={lesson}/> }
   </div>
   if play.shown.stage() == :released and play.act == :rest {
     <hgroup class="ending">
@@ -92,10 +92,10 @@ pub view Stage() {
   }
 }
 
-view LessonTag(lesson: Lesson) {
+view LessonFigures(lesson: Lesson) {
   (beetle, after) = (lesson.beetle, lesson.if_found)
 
-  <p class="lesson-tag">
+  <p class="lesson-figures">
     <b>"{narration.direction(beetle.bearing)}, {(F64(beetle.distance) / 100.0).to_fixed(1)} m"</b>
     <span>
       "A find corrects aim {aim_lesson(beetle.distance)}%, depth {depth_lesson(beetle.depth)}%"

@@ -7,7 +7,7 @@ export const itriAtDusk5 = readFileSync(new URL("itri_at_dusk_5.json", import.me
 
 export async function aimAt(browser, bearing, cm) {
   await browser.moveMouse(await browser.pixelOf(bearing, cm))
-  await browser.until(() => document.querySelector(".lesson-tag") != null)
+  await browser.until(() => document.querySelector(".lesson-figures") != null)
 }
 
 // The keys' aim stays as the window changes. A far, deep beetle has the widest figures.
@@ -18,7 +18,7 @@ export async function aimByKeys(browser) {
 }
 
 export async function expectNoFigures(browser) {
-  await browser.until(() => document.querySelector(".lesson-tag") == null)
+  await browser.until(() => document.querySelector(".lesson-figures") == null)
 }
 
 const overlap = (a, b) => a.left < b.right && b.left < a.right && a.top < b.bottom && b.top < a.bottom
@@ -28,13 +28,13 @@ const highestEar = 135
 
 // `least` is the smallest font that the figures may have, in pixels.
 export async function expectFiguresClear(browser, least, where) {
-  const { picture, tag, lines, others } = await browser.run(() => {
+  const { picture, figures, lines, others } = await browser.run(() => {
     const all = selector => [...document.querySelectorAll(selector)]
     const box = part => part.getBoundingClientRect().toJSON()
     return {
       picture: all("canvas").map(box)[0],
-      tag: all(".lesson-tag").map(box)[0],
-      lines: all(".lesson-tag > *").map(line => {
+      figures: all(".lesson-figures").map(box)[0],
+      lines: all(".lesson-figures > *").map(line => {
         const text = document.createRange()
         text.selectNodeContents(line)
         return { ...box(text), font: parseFloat(getComputedStyle(line).fontSize) }
@@ -47,12 +47,12 @@ export async function expectFiguresClear(browser, least, where) {
   })
 
   const ground = { ...picture, top: picture.top + (picture.height * highestEar) / 620 }
-  assert(!overlap(tag, ground), `${where}: the figures cover the kit or the pit`)
-  for (const other of others) assert(!overlap(tag, other), `${where}: the figures run into "${other.name}"`)
+  assert(!overlap(figures, ground), `${where}: the figures cover the kit or the pit`)
+  for (const other of others) assert(!overlap(figures, other), `${where}: the figures run into "${other.name}"`)
 
   assert.equal(lines.length, 4)
   for (const { left, right, bottom, font } of lines) {
-    assert(picture.left <= left && right <= picture.right && bottom <= tag.bottom, `${where}: a line is cut off`)
+    assert(picture.left <= left && right <= picture.right && bottom <= figures.bottom, `${where}: a line is cut off`)
     assert(font >= least - 0.01, `${where}: a line is only ${font} pixels`)
   }
 }
