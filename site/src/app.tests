@@ -180,11 +180,20 @@ test "the arrow keys stop at the pit's corners" {
   ]
 }
 
+// This is the first lesson that README.md shows.
 test "Space aims and then buries, and the catch leaves the kit too full to be hand-fed" {
   set_time_limit(120s)
   tab = open_game()
-  tab.press_in(css("canvas"), "space")
-  expect figures(tab)[0] == "straight ahead, 1.2 m" and has_no_save(tab)
+  expect notebook(tab) == ["17.3° off", "0%"]
+  for key in ["tab", "space"] { tab.press(key) }
+  expect figures(tab) == [
+    "straight ahead, 1.2 m",
+    "A find corrects aim 24%, depth 8%",
+    "Chance of a find: 100%",
+    "If found: 3% ready, 16.4° off",
+  ]
+
+  expect has_no_save(tab)
   tab.press("ctrl+right")
   expect figures(tab)[0] == "straight ahead, 1.2 m"
 
