@@ -1,7 +1,7 @@
 // What hunts and meals do to a kit's belly and its map. A real night and an imagined trial both go
 // by these rules, which know nothing of the game or its luck.
 import ./ears { Ears, hears_near_the_truth }
-import ./ground { Beetle, lookout }
+import ./ground { Beetle }
 import ./hunt { Hunt, Kit, Luck }
 import ./inner_map { InnerMap, has_decoy, is_lesson, is_local, is_truer, keeps_aim }
 
